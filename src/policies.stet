@@ -1,0 +1,31 @@
+// What a layer declares about its retries.
+import time
+
+// A length of time that isn't negative. In JSON it's a number of milliseconds.
+pub type Span = time.Milliseconds where it >= 0s
+
+pub type AttemptLimit = Int where it >= 1
+pub type Percent = Int where 0 <= it <= 100
+pub type Growth = Factor where it >= 1.0
+pub type Factor = Decimal(2)
+
+// How a client turns a base wait into a random one.
+pub type Jitter =
+  | exact            // The base wait itself.
+  | full             // From nothing to the base wait.
+  | equal            // From half of the base wait to all of it.
+  | spread(Percent)  // The base wait, give or take this much of it.
+  | added(Span)      // The base wait, plus up to this long.
+  | decorrelated     // From the first wait to the next retry's base wait.
+
+// The base wait is `first_wait` before the first retry, and is multiplied by `growth` for each one
+// after that, until it reaches `max_wait`. Jitter is applied last, so it may go past `max_wait`.
+pub data Policy {
+  layer: Text,
+  max_attempts: AttemptLimit?,  // This counts the first attempt, and is none if there's no limit.
+  first_wait: Span,
+  growth: Growth = 2.0,
+  max_wait: Span? = none,
+  jitter: Jitter = :exact,
+  deadline: Span? = none,  // How long a call may take, with all of its attempts and waits.
+}
