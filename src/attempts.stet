@@ -1,0 +1,26 @@
+// What the log records about each attempt.
+import ./policies { Span }
+
+pub type Outcome =
+  | success
+  // It failed and did nothing, and may work later, as with a 429 or a refused connection.
+  | transient
+  | permanent  // It failed and did nothing, and won't work later, as with a 400.
+  | unknown    // It may have taken effect, as with a timeout, a cancellation or a lost reply.
+
+// One try at an operation, as the client that made it saw it.
+pub data Attempt {
+  id: Text,
+  // The attempt that the client was serving, or none for an original request.
+  parent: Text? = none,
+  layer: Text,  // Names the policy that the client follows.
+  client: Text,
+  // What's being done, such as "charge order 17". Every repeat has the same name, and anything else
+  // that's done for the same parent has another, as does each of a client's original requests.
+  operation: Text,
+  start: Moment,
+  end: Moment,
+  outcome: Outcome,
+  is_safe_to_repeat: Bool = false,
+  retry_after: Span? = none,  // How long the server asked to be left alone, counted from `end`.
+}

@@ -1,0 +1,77 @@
+// Checks a log and its policies, and turns the names in the log into positions.
+import ./ancestry { Link }
+import ./attempts { Attempt }
+import ./policies { Policy }
+
+// Each of these would leave the audit guessing, and a wrong guess could hide a violation.
+pub type BadInput =
+  | duplicate_attempt(id: Text)
+  | ends_before_start(id: Text)
+  | duplicate_policy(layer: Text)
+  | no_policy(layer: Text)
+
+BadInput is Shown {
+  fn text(self) -> Text {
+    match self {
+      :duplicate_attempt(id) => "two attempts have the id {id}"
+      :ends_before_start(id) => "attempt {id} ends before it starts"
+      :duplicate_policy(layer) => "layer {layer} has two policies"
+      :no_policy(layer) => "layer {layer} has no policy"
+    }
+  }
+}
+
+pub fn check_times(log: [Attempt]) fails BadInput {
+  claim fails == log.any(attempt => attempt.end < attempt.start)
+
+  if log.first_where(attempt => attempt.end < attempt.start) is some(backward) {
+    fail :ends_before_start(backward.id)
+  }
+}
+
+// Finds each attempt's parent, wherever in the log that is.
+pub fn link_parents(log: [Attempt]) -> List<Link> fails BadInput {
+  claim succeeds == has_distinct_ids(log)
+  claim if succeeds {
+    result.size == log.size and every at, link in result { is_link_of(log, log[at], link) }
+  }
+
+  var positions = Map<Str, Size>()
+  for at, attempt in log {
+    invariant every id, position in positions { position < at and log[position].id == id }
+    invariant every i in 0..at { positions.get(log[i].id) == i }
+
+    if positions.has(attempt.id) { fail :duplicate_attempt(attempt.id) }
+    positions[attempt.id] = at
+  }
+
+  log.map(attempt => {
+    parent = attempt.parent else return Link.no_parent
+    :parent(positions.get(parent) else return :missing_parent)
+  })
+}
+
+// Returns the position of each attempt's policy.
+pub fn find_layers(log: [Attempt], policies: [Policy]) -> List<Size> fails BadInput {
+  var positions = Map<Str, Size>()
+  for at, policy in policies {
+    if positions.has(policy.layer) { fail :duplicate_policy(policy.layer) }
+    positions[policy.layer] = at
+  }
+
+  log.map(attempt => positions.get(attempt.layer) else fail BadInput.no_policy(attempt.layer))
+}
+
+pub spec fn has_distinct_ids(log: [Attempt]) -> Bool {
+  every i in 0..log.size {
+    every j in 0..i { log[i].id != log[j].id }
+  }
+}
+
+spec fn is_link_of(log: [Attempt], attempt: Attempt, link: Link) -> Bool {
+  match link {
+    :no_parent => attempt.parent is none
+    :missing_parent => attempt.parent is some(id) and every other in log { other.id != id }
+    :parent(up) => up < log.size and attempt.parent is some(id) and log[up].id == id
+  }
+}

@@ -1,0 +1,29 @@
+import polite { Attempt, Outcome, Policy }
+
+pub fn at_ms(ms: Int) -> Moment { Moment.epoch() + ms * 1ms }
+
+// Ann's attempt at an original request, which is safe to repeat. Times are in milliseconds.
+pub fn tried(id: Str, start: Int, end: Int, outcome: Outcome = :transient) -> Attempt {
+  Attempt {
+    id,
+    layer: "app",
+    client: "ann",
+    operation: "get",
+    start: at_ms(start),
+    end: at_ms(end),
+    outcome,
+    is_safe_to_repeat: true,
+  }
+}
+
+// The same attempt, made by a lower layer as it serves `parent`.
+pub fn under(parent: Str, layer: Str, attempt: Attempt) -> Attempt {
+  Attempt { ..attempt, parent, layer, client: "{layer}-1" }
+}
+
+// Allows any number of attempts, with any waits of up to an hour.
+pub fn lenient(layer: Str) -> Policy {
+  Policy { layer, max_attempts: none, first_wait: 1h, growth: 1.0, jitter: :full }
+}
+
+pub const lenient_layers = [lenient("app"), lenient("api"), lenient("db")]
