@@ -6,7 +6,10 @@ import ./src/ancestry
 import ./src/attempts
 import ./src/attribution
 import ./src/input
+import ./src/operations
+import ./src/pacing
 import ./src/policies
+import ./src/violations
 import ./src/waits
 
 pub type Attempt = attempts.Attempt
@@ -22,18 +25,27 @@ pub type Percent = policies.Percent
 pub type Span = policies.Span
 pub type WaitRange = waits.WaitRange
 
+pub type Violation = violations.Violation
+pub type Problem = violations.Problem
 pub type Request = attribution.Request
 pub type Orphan = attribution.Orphan
 pub type OrphanReason = attribution.OrphanReason
 
+pub data Options {
+  // How far a time may be off before it's a violation. Real timers and clocks need a little.
+  tolerance: Span = 0s,
+}
+
 pub data Report {
+  violations: List<Violation>,  // These are in the order of their attempts in the log.
   // The ids of the attempts that each original request caused, in any layer, in the log's order.
   requests: Map<Request, List<Text>>,
   orphans: List<Orphan>,
 }
 
 // Audits a log, which may be in any order. Each layer in it needs a policy.
-pub fn audit(log: [Attempt], declared: [Policy]) -> Report fails BadInput {
+pub fn audit(log: [Attempt], declared: [Policy], options: Options = Options {}) -> Report
+    fails BadInput {
   // There are as many places as attempts, and each has one, so none has two.
   claim if succeeds {
     input.has_distinct_ids(log)
@@ -45,10 +57,29 @@ pub fn audit(log: [Attempt], declared: [Policy]) -> Report fails BadInput {
   }
 
   input.check_times(log)
-  _ = input.find_layers(log, declared)
-  ancestries = ancestry.trace_all(input.link_parents(log))
+  layers = input.find_layers(log, declared)
+  links = input.link_parents(log)
+  ancestries = ancestry.trace_all(links)
+  grouped = operations.group(log, layers, links, ancestries)
+  schedules = declared.map(policy => waits.Schedule(policy))
+
+  var findings = List<violations.Finding>()
+  for operation in grouped {
+    for call in operation.calls {
+      findings.append(
+        pacing.check_call(
+          log,
+          call,
+          declared[operation.layer],
+          schedules[operation.layer],
+          options.tolerance,
+        )
+      )
+    }
+  }
+
   attribution.Attribution { requests, orphans } = attribution.attribute(log, ancestries)
-  Report { requests, orphans }
+  Report { violations: violations.in_log_order(log, findings), requests, orphans }
 }
 
 // Returns the waits that a policy allows before a retry. Retry 1 is a call's second attempt.

@@ -26,6 +26,18 @@ pub fn trace_all(links: [Link]) -> List<Ancestry> {
   found
 }
 
+// A chain that loops has no top to work down from, so its links aren't used.
+pub fn parent_in_chain(link: Link, ancestry: Ancestry) -> Size? {
+  if link is :parent(up) and ancestry is :ends(_, _) { up } else { none }
+}
+
+// Returns every position, with each one after its `parent_in_chain`.
+pub fn parents_first(ancestries: [Ancestry]) -> List<Size> {
+  var order = List<Size>.filled_by(ancestries.size, at => at)
+  order.sort_by_int(at => if ancestries[at] is :ends(_, depth) { depth } else { 0 })
+  order
+}
+
 // Climbs from `start` to an attempt that was seen before or has no parent, and then passes its
 // ancestry back down. If the climb meets itself, what's passed down is the initial `loops`.
 fn trace_one(links: [Link], start: Size, edit found: [Ancestry], edit is_seen: [Bool]) {

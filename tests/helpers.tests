@@ -1,4 +1,4 @@
-import polite { Attempt, Outcome, Policy }
+import polite { Attempt, Options, Outcome, Policy, Problem, Span, audit }
 
 pub fn at_ms(ms: Int) -> Moment { Moment.epoch() + ms * 1ms }
 
@@ -27,3 +27,13 @@ pub fn lenient(layer: Str) -> Policy {
 }
 
 pub const lenient_layers = [lenient("app"), lenient("api"), lenient("db")]
+
+// Audits a log, and returns each problem with its attempt's id.
+pub fn problems(
+  log: [Attempt],
+  policies: [Policy] = lenient_layers,
+  tolerance: Span = 0s,
+) -> List<(Text, Problem)> {
+  audit(log, policies, Options { tolerance }).violations
+    .map(found => (found.attempt, found.problem))
+}
