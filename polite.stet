@@ -9,6 +9,7 @@ import ./src/input
 import ./src/operations
 import ./src/pacing
 import ./src/policies
+import ./src/repeats
 import ./src/violations
 import ./src/waits
 
@@ -65,6 +66,8 @@ pub fn audit(log: [Attempt], declared: [Policy], options: Options = Options {}) 
 
   var findings = List<violations.Finding>()
   for operation in grouped {
+    findings.append(repeats.after_permanent_errors(log, operation.attempts))
+    findings.append(repeats.unsafe_repeats(log, operation.attempts))
     for call in operation.calls {
       findings.append(
         pacing.check_call(

@@ -24,3 +24,5 @@ pub data Attempt {
   is_safe_to_repeat: Bool = false,
   retry_after: Span? = none,  // How long the server asked to be left alone, counted from `end`.
 }
+
+internal fn Attempt.may_have_taken_effect(self) -> Bool { @outcome is :success | :unknown }

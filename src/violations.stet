@@ -2,11 +2,14 @@
 import ./attempts { Attempt }
 import ./waits { WaitRange }
 
+// A Text here is the id of the other attempt that's involved.
 pub type Problem =
   | too_many_attempts(number: Int, limit: Int)
   | wait_too_short(waited: Duration, allowed: WaitRange)  // It's negative if the attempts overlap.
   | wait_too_long(waited: Duration, allowed: WaitRange)
   | past_deadline(overrun: Duration)
+  | after_permanent_error(earlier: Text)
+  | unsafe_repeat(earlier: Text)  // That attempt succeeded, or its outcome wasn't known.
 
 // An attempt has one of these for each of its problems.
 pub data Violation { attempt: Text, layer: Text, client: Text, problem: Problem }
