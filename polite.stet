@@ -5,6 +5,7 @@ pub module
 import ./src/ancestry
 import ./src/attempts
 import ./src/attribution
+import ./src/hints
 import ./src/input
 import ./src/operations
 import ./src/pacing
@@ -62,27 +63,33 @@ pub fn audit(log: [Attempt], declared: [Policy], options: Options = Options {}) 
   links = input.link_parents(log)
   ancestries = ancestry.trace_all(links)
   grouped = operations.group(log, layers, links, ancestries)
-  schedules = declared.map(policy => waits.Schedule(policy))
+  attribution.Attribution { requests, orphans } = attribution.attribute(log, ancestries)
+  findings = check_operations(log, declared, grouped, options.tolerance)
+  Report { violations: violations.in_log_order(log, findings), requests, orphans }
+}
 
+fn check_operations(
+  log: [Attempt],
+  declared: [Policy],
+  grouped: [operations.Operation],
+  tolerance: Span,
+) -> List<violations.Finding> {
+  schedules = declared.map(policy => waits.Schedule(policy))
+  received = hints.find_all(log, grouped)
   var findings = List<violations.Finding>()
   for operation in grouped {
     findings.append(repeats.after_permanent_errors(log, operation.attempts))
     findings.append(repeats.unsafe_repeats(log, operation.attempts))
+
+    policy = declared[operation.layer]
+    schedule = schedules[operation.layer]
     for call in operation.calls {
-      findings.append(
-        pacing.check_call(
-          log,
-          call,
-          declared[operation.layer],
-          schedules[operation.layer],
-          options.tolerance,
-        )
-      )
+      findings.append(pacing.check_call(log, received, call, policy, schedule, tolerance))
     }
   }
 
-  attribution.Attribution { requests, orphans } = attribution.attribute(log, ancestries)
-  Report { violations: violations.in_log_order(log, findings), requests, orphans }
+  findings.append(hints.ignored(log, received, tolerance))
+  findings
 }
 
 // Returns the waits that a policy allows before a retry. Retry 1 is a call's second attempt.
