@@ -2,6 +2,7 @@
 
 pub module
 
+import ./src/abandoned
 import ./src/ancestry
 import ./src/attempts
 import ./src/attribution
@@ -65,6 +66,7 @@ pub fn audit(log: [Attempt], declared: [Policy], options: Options = Options {}) 
   grouped = operations.group(log, layers, links, ancestries)
   attribution.Attribution { requests, orphans } = attribution.attribute(log, ancestries)
   findings = check_operations(log, declared, grouped, options.tolerance)
+    + abandoned.outlived_callers(log, links, ancestries, options.tolerance)
   Report { violations: violations.in_log_order(log, findings), requests, orphans }
 }
 

@@ -9,6 +9,7 @@ pub type Problem =
   | wait_too_long(waited: Duration, allowed: WaitRange)
   | past_deadline(overrun: Duration)
   | ignored_hint(earlier: Text, too_soon_by: Duration)
+  | outlived_caller(caller: Text, overrun: Duration)
   | after_permanent_error(earlier: Text)
   | unsafe_repeat(earlier: Text)  // That attempt succeeded, or its outcome wasn't known.
 
