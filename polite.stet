@@ -14,6 +14,7 @@ import ./src/policies
 import ./src/repeats
 import ./src/violations
 import ./src/waits
+import ./src/worst_cases
 
 pub type Attempt = attempts.Attempt
 pub type Outcome = attempts.Outcome
@@ -30,6 +31,7 @@ pub type WaitRange = waits.WaitRange
 
 pub type Violation = violations.Violation
 pub type Problem = violations.Problem
+pub type Bound = worst_cases.Bound
 pub type Request = attribution.Request
 pub type Orphan = attribution.Orphan
 pub type OrphanReason = attribution.OrphanReason
@@ -99,4 +101,15 @@ pub fn wait_range(policy: Policy, retry: Int) -> WaitRange {
   require retry >= 1
 
   waits.Schedule(policy).before_retry(retry)
+}
+
+// Returns the most attempts at one operation that can reach the last of a chain of layers, each of
+// which calls the next. It needs no log.
+pub fn worst_case(chain: [Policy]) -> Bound {
+  var bound = Bound.at_most(1)
+  for policy in chain {
+    bound = worst_cases.product(bound, worst_cases.of_call(policy))
+  }
+
+  bound
 }

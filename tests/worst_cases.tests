@@ -1,0 +1,64 @@
+import polite { Attempt, AttemptLimit, Bound, Jitter, Policy, Span, wait_range, worst_case }
+import ./helpers { lenient, problems, tried }
+
+fn limited(max_attempts: AttemptLimit?) -> Policy { Policy { ..lenient("app"), max_attempts } }
+
+test "three layers of three attempts permit twenty-seven" {
+  expect worst_case([limited(3), limited(3), limited(3)]) == :at_most(27)
+  expect worst_case([limited(2), limited(1), limited(5)]) == :at_most(10)
+  expect worst_case([]) == :at_most(1)
+}
+
+test "a huge or endless worst case says so" {
+  huge = limited(1 << 32)
+  expect worst_case([huge, huge, limited(1)]) == :astronomical
+  expect worst_case([huge, huge, limited(none)]) == :unlimited
+  expect worst_case([limited(none), limited(2)]) == :unlimited
+}
+
+// The waits are 100, 200, 400, 400 ms and so on.
+fn within_deadline(max_attempts: AttemptLimit?, jitter: Jitter, deadline: Span) -> Bound {
+  worst_case([
+    Policy { layer: "app", max_attempts, first_wait: 100ms, max_wait: 400ms, jitter, deadline },
+  ])
+}
+
+test within_deadline {
+  9, :exact, 0s        => :at_most(1)
+  9, :exact, 299ms     => :at_most(2)
+  9, :exact, 300ms     => :at_most(3)
+  9, :equal, 350ms     => :at_most(4)
+  9, :exact, 1h        => :at_most(9)
+  9, :full, 0s         => :at_most(9)
+  none, :exact, 1500ms => :at_most(6)
+  none, :exact, 1000h  => :at_most(9_000_002)
+  none, :full, 1s      => :unlimited
+}
+
+type Few = Int where 1 <= it <= 12
+
+test "the fastest polite client makes exactly the worst case's attempts" (
+  limit: Few?,
+  first_ms: Few,
+  cap_ms: Few,
+  deadline_ms: u8,
+) {
+  policy = Policy {
+    layer: "app",
+    max_attempts: limit,
+    first_wait: 2ms * first_ms,
+    max_wait: 8ms * cap_ms,
+    jitter: :equal,
+    deadline: 1ms * deadline_ms,
+  }
+
+  :at_most(most) = worst_case([policy]) else panic("the deadline is a limit")
+  var log = List<Attempt>(), now = 0
+  for number in 1..=most + 1 {
+    log.push(tried("a{number}", now, now))
+    now += wait_range(policy, number).shortest.ms()
+  }
+
+  expect problems(log[..most], [policy]) == []
+  expect problems(log, [policy]) != []
+}
