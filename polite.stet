@@ -8,6 +8,7 @@ import ./src/attempts
 import ./src/attribution
 import ./src/hints
 import ./src/input
+import ./src/multiplication
 import ./src/operations
 import ./src/pacing
 import ./src/policies
@@ -31,6 +32,7 @@ pub type WaitRange = waits.WaitRange
 
 pub type Violation = violations.Violation
 pub type Problem = violations.Problem
+pub type LayerLoad = multiplication.LayerLoad
 pub type Bound = worst_cases.Bound
 pub type Request = attribution.Request
 pub type Orphan = attribution.Orphan
@@ -43,6 +45,7 @@ pub data Options {
 
 pub data Report {
   violations: List<Violation>,  // These are in the order of their attempts in the log.
+  layers: List<LayerLoad>,      // Those that an original request reached, in their policies' order.
   // The ids of the attempts that each original request caused, in any layer, in the log's order.
   requests: Map<Request, List<Text>>,
   orphans: List<Orphan>,
@@ -69,7 +72,12 @@ pub fn audit(log: [Attempt], declared: [Policy], options: Options = Options {}) 
   attribution.Attribution { requests, orphans } = attribution.attribute(log, ancestries)
   findings = check_operations(log, declared, grouped, options.tolerance)
     + abandoned.outlived_callers(log, links, ancestries, options.tolerance)
-  Report { violations: violations.in_log_order(log, findings), requests, orphans }
+  Report {
+    violations: violations.in_log_order(log, findings),
+    layers: multiplication.measure(grouped, declared),
+    requests,
+    orphans,
+  }
 }
 
 fn check_operations(

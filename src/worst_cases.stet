@@ -5,6 +5,15 @@ import ./waits { Schedule }
 // A bound is astronomical if it has a limit that doesn't fit in an Int.
 pub type Bound = at_most(Int) | astronomical | unlimited
 
+// A key that sorts bounds from the lowest to the highest.
+internal fn Bound.rank(self) -> (Int, Int) {
+  match self {
+    :at_most(n) => (0, n)
+    :astronomical => (1, 0)
+    :unlimited => (2, 0)
+  }
+}
+
 // Each attempt that one layer makes lets the next layer make all of its own.
 pub fn product(above: Bound, below: Bound) -> Bound {
   claim (result is :unlimited) == (above is :unlimited or below is :unlimited)
