@@ -8,6 +8,7 @@ import ./src/attempts
 import ./src/attribution
 import ./src/hints
 import ./src/input
+import ./src/lockstep
 import ./src/multiplication
 import ./src/operations
 import ./src/pacing
@@ -33,6 +34,8 @@ pub type WaitRange = waits.WaitRange
 pub type Violation = violations.Violation
 pub type Problem = violations.Problem
 pub type LayerLoad = multiplication.LayerLoad
+pub type Lockstep = lockstep.Lockstep
+pub type GroupSize = lockstep.GroupSize
 pub type Bound = worst_cases.Bound
 pub type Request = attribution.Request
 pub type Orphan = attribution.Orphan
@@ -41,11 +44,14 @@ pub type OrphanReason = attribution.OrphanReason
 pub data Options {
   // How far a time may be off before it's a violation. Real timers and clocks need a little.
   tolerance: Span = 0s,
+  step_window: Span = 10ms,     // How close retries have to start to be together.
+  step_clients: GroupSize = 3,  // The fewest clients that make a group.
 }
 
 pub data Report {
   violations: List<Violation>,  // These are in the order of their attempts in the log.
   layers: List<LayerLoad>,      // Those that an original request reached, in their policies' order.
+  in_step: List<Lockstep>,      // The largest groups are first.
   // The ids of the attempts that each original request caused, in any layer, in the log's order.
   requests: Map<Request, List<Text>>,
   orphans: List<Orphan>,
@@ -75,6 +81,7 @@ pub fn audit(log: [Attempt], declared: [Policy], options: Options = Options {}) 
   Report {
     violations: violations.in_log_order(log, findings),
     layers: multiplication.measure(grouped, declared),
+    in_step: lockstep.find(log, grouped, declared, options.step_window, options.step_clients),
     requests,
     orphans,
   }

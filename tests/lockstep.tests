@@ -1,0 +1,116 @@
+import polite { Attempt, Lockstep, Options, audit }
+import random
+import ./helpers { at_ms, lenient_layers, tried }
+
+// One call, with an attempt at each of these times.
+fn calling(client: Str, starts: [Int], operation: Str = "get") -> List<Attempt> {
+  List.filled_by(starts.size, index => Attempt {
+    ..tried("{client}-{operation}-{index}", starts[index], starts[index]),
+    client,
+    operation,
+  })
+}
+
+fn groups(calls: [List<Attempt>], options: Options = Options {}) -> List<Lockstep> {
+  audit(calls.flat_map(call => call), lenient_layers, options).in_step
+}
+
+fn group(clients: [Str], waves: [Int]) -> Lockstep {
+  Lockstep { layer: "app", clients: clients.map(client => Text(client)), waves: waves.map(at_ms) }
+}
+
+test "clients that keep retrying together are one group" {
+  calls = [
+    calling("cy", [0, 105, 301, 700]),
+    calling("ann", [0, 100, 300, 710]),
+    calling("bo", [2, 110, 304, 702]),
+    calling("di", [0, 60, 250, 500]),
+  ]
+
+  expect groups(calls) == [group(["ann", "bo", "cy"], [100, 300, 700])]
+  expect groups(calls, Options { step_clients: 4 }) == []
+  expect groups(calls, Options { step_window: 4ms, step_clients: 2 }).size == 1
+}
+
+test "they needn't be on the same retry" {
+  calls = [
+    calling("a", [0, 50, 500, 900]),
+    calling("b", [99, 500, 900]),
+    calling("c", [400, 500, 900]),
+  ]
+  expect groups(calls) == [group(["a", "b", "c"], [500, 900])]
+}
+
+test "starting together and one wave of retries aren't enough" {
+  expect groups([
+    calling("a", [0, 100, 200]),
+    calling("b", [0, 100, 250]),
+    calling("c", [0, 100, 300]),
+  ]) == []
+  expect groups(["a", "b", "c"].map(client => calling(client, [0, 100, 101, 102]))) == []
+}
+
+test "one client's calls aren't a group, and nor are clients in different layers" {
+  expect groups(["x", "y", "z"].map(operation => calling("ann", [0, 100, 300], operation))) == []
+  expect groups(["app", "api", "db"].map(layer => {
+    calling(layer, [0, 100, 300]).map(attempt => Attempt { ..attempt, layer })
+  })) == []
+}
+
+test "those who are left of a herd are a smaller group" {
+  calls = ["a", "b", "c"].map(client => calling(client, [0, 100, 300, 700]))
+  expect groups(calls + [calling("d", [0, 100, 300])])
+    == [group(["a", "b", "c", "d"], [100, 300]), group(["a", "b", "c"], [300, 700])]
+}
+
+// Everyone fails at once, and then waits for up to 100, 200 and 400 ms.
+fn crowd(size: Size, seed: Int) -> List<List<Attempt>> {
+  var rng = random.new(seed)
+  List.filled_by(size, number => {
+    first = rng.below(101)
+    second = first + rng.below(201)
+    calling("crowd{number}", [0, first, second, second + rng.below(401)])
+  })
+}
+
+test "a crowd with full jitter isn't in step" { expect groups(crowd(1000, each(1..=5))) == [] }
+
+test "a small herd is found inside that crowd" {
+  names = List.filled_by(20, number => "herd{number}")
+  found = groups(crowd(1000, each(1..=5)) + names.map(name => calling(name, [0, 50, 150, 350])))
+  expect not found.is_empty()
+  expect found.all(herd => herd.clients.size <= 30 and names.all(name => herd.clients.has(name)))
+}
+
+test "a few who leave a crowd together have to stay together twice more" {
+  others = List.filled_by(7, n => calling("other{n}", [0, 100, 400 + 50 * n]))
+  early = List.filled_by(7, n => calling("early{n}", [0, 200, 800 + 50 * n]))
+  late = List.filled_by(7, n => calling("late{n}", [0, 300, 1200 + 50 * n]))
+  lucky = ["a", "b", "c"].map(client => calling(client, [0, 100, 200, 300]))
+  expect groups(others + early + lucky) == []
+  steady = ["a", "b", "c"].map(client => calling(client, [0, 100, 200, 300, 2000]))
+  expect groups(others + early + late + steady) == [group(["a", "b", "c"], [100, 200, 300, 2000])]
+}
+
+type Client = a | b | c | d
+type Wait = Int where 0 <= it <= 3
+
+test "every client in a group really retried in each of its waves" (
+  drawn: List<(Client, Wait, Wait, Wait)>,
+) {
+  calls = List.filled_by(drawn.size, number => {
+    (client, x, y, z) = drawn[number]
+    calling(client.name, [0, 6 * x, 6 * (x + y), 6 * (x + y + z)], "get{number}")
+  })
+
+  for found in groups(calls, Options { step_clients: 2 }) {
+    expect Set.of(found.waves).size >= 2 and Set.of(found.clients).size >= 2
+    for client in found.clients {
+      for wave in found.waves {
+        expect calls.any(call => call[1..].any(retry => {
+          retry.client == client and wave <= retry.start <= wave + 10ms
+        }))
+      }
+    }
+  }
+}
