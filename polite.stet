@@ -2,6 +2,7 @@
 
 pub module
 
+import json
 import ./src/abandoned
 import ./src/ancestry
 import ./src/attempts
@@ -13,6 +14,7 @@ import ./src/multiplication
 import ./src/operations
 import ./src/pacing
 import ./src/policies
+import ./src/reading
 import ./src/repeats
 import ./src/violations
 import ./src/waits
@@ -21,6 +23,7 @@ import ./src/worst_cases
 pub type Attempt = attempts.Attempt
 pub type Outcome = attempts.Outcome
 pub type BadInput = input.BadInput
+pub type BadLine = reading.BadLine
 
 pub type Policy = policies.Policy
 pub type Jitter = policies.Jitter
@@ -128,3 +131,9 @@ pub fn worst_case(chain: [Policy]) -> Bound {
 
   bound
 }
+
+// Reads a log with one JSON object on each line. Blank lines and unknown fields are skipped.
+pub fn parse_log(text: Str) -> List<Attempt> fails BadLine { reading.parse_log(text) }
+
+// Reads a JSON array of policies.
+pub fn parse_policies(text: Str) -> List<Policy> fails json.Error { reading.parse_policies(text) }

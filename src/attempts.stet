@@ -1,4 +1,5 @@
 // What the log records about each attempt.
+import json { Json }
 import ./policies { Span }
 
 pub type Outcome =
@@ -24,5 +25,7 @@ pub data Attempt {
   is_safe_to_repeat: Bool = false,
   retry_after: Span? = none,  // How long the server asked to be left alone, counted from `end`.
 }
+
+pub Attempt is Json { retry_after as "retry_after_ms" }
 
 internal fn Attempt.may_have_taken_effect(self) -> Bool { @outcome is :success | :unknown }

@@ -1,4 +1,5 @@
 // What a layer declares about its retries.
+import json { Json }
 import time
 
 // A length of time that isn't negative. In JSON it's a number of milliseconds.
@@ -28,4 +29,10 @@ pub data Policy {
   max_wait: Span? = none,
   jitter: Jitter = :exact,
   deadline: Span? = none,  // How long a call may take, with all of its attempts and waits.
+}
+
+pub Policy is Json {
+  first_wait as "first_wait_ms"
+  max_wait as "max_wait_ms"
+  deadline as "deadline_ms"
 }

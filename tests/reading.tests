@@ -1,0 +1,85 @@
+import json
+import polite { Attempt, BadLine, Policy, parse_log, parse_policies }
+import ./helpers { at_ms, tried }
+
+const who = `"id":"b","layer":"db","client":"api-1","operation":"charge"`
+const when = `"start":"1970-01-01T00:00:01Z","end":"1970-01-01T01:00:01.5+01:00"`
+
+fn line(rest: Str) -> Text { "\{{who},{when},{rest}}" }
+
+const plain = Attempt {
+  id: "b",
+  layer: "db",
+  client: "api-1",
+  operation: "charge",
+  start: at_ms(1000),
+  end: at_ms(1500),
+  outcome: :unknown,
+}
+
+test "a log has an attempt on each line, and an operation is unsafe unless it says otherwise" {
+  full = `"outcome":"transient","parent":"a","is_safe_to_repeat":true,"retry_after_ms":2.5,"host":7`
+  expect parse_log(line(`"outcome":"unknown","parent":null`) + "\r\n\n" + line(full) + "\n") == [
+    plain,
+    Attempt {
+      ..plain,
+      outcome: :transient,
+      parent: "a",
+      is_safe_to_repeat: true,
+      retry_after: 2500us,
+    },
+  ]
+}
+
+test "an attempt that's written as JSON reads back" {
+  attempt = Attempt { ..tried("a\nb", 5, 9, :permanent), retry_after: 1us }
+  expect parse_log(json.encode(attempt)) == [attempt]
+}
+
+test "a bad line is refused with its number" {
+  bad = each(
+    Text("not json"),
+    line(`"outcome":"maybe"`),
+    line(`"outcome":"permanent","outcome":"success"`),
+    line(`"outcome":"success","retry_after_ms":-1`),
+    line(`"parent":"a"`),
+  )
+
+  expect parse_log(line(`"outcome":"success"`) + "\n\n" + bad) fails BadLine { line: 3, .. }
+}
+
+test "policies have defaults, and their times are in milliseconds" {
+  text = """
+    [\{"layer": "app", "max_attempts": 3, "first_wait_ms": 100, "jitter": \{"added": 50}},
+     \{"layer": "db", "first_wait_ms": 1000, "growth": 1.6, "max_wait_ms": 120000,
+      "jitter": \{"spread": 20}, "deadline_ms": 600000}]
+    """
+
+  expect parse_policies(text) == [
+    Policy { layer: "app", max_attempts: 3, first_wait: 100ms, jitter: :added(50ms) },
+    Policy {
+      layer: "db",
+      max_attempts: none,
+      first_wait: 1s,
+      growth: 1.6,
+      max_wait: 2m,
+      jitter: :spread(20),
+      deadline: 10m,
+    },
+  ]
+}
+
+test "a policy with a misspelled or impossible setting is refused" {
+  setting = each(
+    `"max_attempt":3`,
+    `"max_attempts":0`,
+    `"growth":0.5`,
+    `"growth":1.234`,
+    `"deadline_ms":-1`,
+    `"jitter":{"spread":101}`,
+  )
+
+  expect parse_policies(`[{"layer":"app","first_wait_ms":1,` + setting + "}]") fails json.Error {
+    ..,
+  }
+}
