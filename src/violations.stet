@@ -13,8 +13,29 @@ pub type Problem =
   | after_permanent_error(earlier: Text)
   | unsafe_repeat(earlier: Text)  // That attempt succeeded, or its outcome wasn't known.
 
+Problem is Shown {
+  fn text(self) -> Text {
+    match self {
+      :too_many_attempts(number, limit) => "is attempt {number}, and the limit is {limit}"
+      :wait_too_short(waited, _) if waited < 0s =>
+        "began {-waited} before the previous attempt ended"
+      :wait_too_short(waited, allowed) => "waited {waited}, and the least is {allowed.shortest}"
+      :wait_too_long(waited, allowed) => "waited {waited}, and the most is {allowed.longest}"
+      :past_deadline(overrun) => "ended {overrun} after the deadline"
+      :ignored_hint(earlier, early) => "came {early} sooner than the reply to {earlier} asked"
+      :outlived_caller(caller, overrun) => "ended {overrun} after {caller} gave up"
+      :after_permanent_error(earlier) => "retried after {earlier} got a permanent error"
+      :unsafe_repeat(earlier) => "repeated an unsafe operation that {earlier} may have done"
+    }
+  }
+}
+
 // An attempt has one of these for each of its problems.
 pub data Violation { attempt: Text, layer: Text, client: Text, problem: Problem }
+
+Violation is Shown {
+  fn text(self) -> Text { "{@attempt} ({@client} in {@layer}) {@problem}" }
+}
 
 // A problem with the attempt at this position in the log.
 pub data Finding { at: Size, problem: Problem }

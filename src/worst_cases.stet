@@ -5,6 +5,16 @@ import ./waits { Schedule }
 // A bound is astronomical if it has a limit that doesn't fit in an Int.
 pub type Bound = at_most(Int) | astronomical | unlimited
 
+Bound is Shown {
+  fn text(self) -> Text {
+    match self {
+      :at_most(n) => "{n}"
+      :astronomical => "over {Int.max_value()}"
+      :unlimited => "unlimited"
+    }
+  }
+}
+
 // A key that sorts bounds from the lowest to the highest.
 internal fn Bound.rank(self) -> (Int, Int) {
   match self {

@@ -1,0 +1,17 @@
+const sample_log: Str = embed "log.jsonl"
+const sample_policies: Str = embed "policies.json"
+
+test "the sample shows a double charge, a herd and an orphan" {
+  report = polite.audit(polite.parse_log(sample_log), polite.parse_policies(sample_policies))
+  expect describe(report) == [
+    "Original requests: 4",
+    "Violation: b1 (api-1 in api) ended 200ms after a1 gave up",
+    "Violation: b3 (api-1 in api) came 160ms sooner than the reply to b2 asked",
+    "Violation: c2 (shop-1 in bank) repeated an unsafe operation that c1 may have done",
+    "Layer app: 11 attempts, x2.8 here and x2.8 in all, worst case 3 (app)",
+    "Layer api: 3 attempts, x1.5 here and x3.0 in all, worst case 9 (app > api)",
+    "Layer bank: 2 attempts, x1.0 here and x2.0 in all, worst case 27 (app > api > bank)",
+    "In step in app, for 2 waves: bo, cy, di",
+    "Orphan: c9, since b8 isn't in the log",
+  ]
+}
