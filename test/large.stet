@@ -1,0 +1,88 @@
+// Audits large logs, in the shapes that would show up work that's quadratic or recursive.
+import polite { Attempt, Policy, Report }
+import random
+
+const size = 390_000
+
+const policy = Policy { layer: "0", max_attempts: 3, first_wait: 1s, growth: 1.01, jitter: :full }
+const policies = [policy, Policy { ..policy, layer: "1" }, Policy { ..policy, layer: "2" }]
+
+fn attempt(id: Str, client: Int, start_ms: Int, end_ms: Int) -> Attempt {
+  Attempt {
+    id,
+    layer: "0",
+    client: "client {client}",
+    operation: "get",
+    start: Moment.from_ms(start_ms),
+    end: Moment.from_ms(end_ms),
+    outcome: :transient,
+  }
+}
+
+// Each request has 3, 9 and 27 attempts in its three layers.
+fn storms() -> List<Attempt> {
+  var log = List<Attempt>()
+  for request in 0..size / 39 {
+    for a in 0..3 {
+      top = "{request}.{a}"
+      start = request * 7 + a * 100
+      log.push(attempt(top, request, start, start + 99))
+      for b in 0..3 {
+        middle = attempt("{top}.{b}", 0, start + b * 10, start + b * 10 + 9)
+        log.push(Attempt { ..middle, parent: top, layer: "1" })
+        for c in 0..3 {
+          bottom = attempt("{top}.{b}.{c}", 0, start + b * 10 + c, start + b * 10 + c + 1)
+          log.push(Attempt { ..bottom, parent: middle.id, layer: "2" })
+        }
+      }
+    }
+  }
+
+  var rng = random.new(1)
+  rng.shuffle(edit log)
+  log
+}
+
+fn timed(name: Str, log: [Attempt]) -> Report {
+  start = Clock.monotonic()
+  report = polite.audit(log, policies)
+  Console.print("{name}: {log.size} attempts in {Clock.monotonic() - start}")
+  report
+}
+
+fn confirm(holds: Bool) {
+  if not holds { panic("the last report is wrong") }
+}
+
+fn main() {
+  stormy = timed("shuffled storms", storms())
+  confirm(stormy.violations.is_empty() and stormy.requests.size == size / 39)
+  confirm(stormy.layers[2].total_factor() == 27.0)
+
+  long = timed("one call, with overlapping hints", List.filled_by(size, n => {
+    Attempt { ..attempt("{n}", 0, n, n + size / 2), retry_after: 1h }
+  }))
+
+  confirm(long.violations.count(found => found.problem is :ignored_hint(_, _)) == size / 2)
+
+  deep = timed("one chain", List.filled_by(size, n => {
+    Attempt { ..attempt("{n}", 0, 0, 1), parent: if n + 1 < size { "{n + 1}" } else { none } }
+  }))
+
+  confirm(deep.requests.size == 1 and deep.layers[0].worst_case == :astronomical)
+
+  circle = timed("one circle", List.filled_by(size, n => {
+    Attempt { ..attempt("{n}", 0, 0, 1), parent: "{(n + 1) % size}" }
+  }))
+
+  confirm(circle.orphans.size == size)
+
+  for clients in [3, size / 3] {
+    herd = timed("a herd of {clients}", List.filled_by(size, n => {
+      attempt("{n}", n % clients, n / clients * 100, n / clients * 100)
+    }))
+
+    confirm(herd.in_step.size == 1 and herd.in_step[0].clients.size == clients)
+    confirm(herd.in_step[0].waves.size == size / clients - 1)
+  }
+}
