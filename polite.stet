@@ -63,10 +63,14 @@ pub data Report {
 // Audits a log, which may be in any order. Each layer in it needs a policy.
 pub fn audit(log: [Attempt], declared: [Policy], options: Options = Options {}) -> Report
     fails BadInput {
+  claim succeeds
+    == (input.has_distinct_ids(log)
+      and input.has_one_policy_each(log, declared)
+      and every attempt in log { attempt.start <= attempt.end })
+
   // There are as many places as attempts, and each has one, so none has two.
   claim if succeeds {
-    input.has_distinct_ids(log)
-      and result.requests.values().sum(ids => ids.size) + result.orphans.size == log.size
+    result.requests.values().sum(ids => ids.size) + result.orphans.size == log.size
       and every attempt in log {
         (any _, ids in result.requests { ids.has(attempt.id) })
           or result.orphans.any(orphan => orphan.attempt == attempt.id)

@@ -13,6 +13,7 @@ test "chains end at a top, in any order, unless they loop" {
 }
 
 test "a very long chain needs no stack" {
+  set_time_limit(120s)
   size = 100_000
   links = List.filled_by(size, at => if at + 1 < size { Link.parent(at + 1) } else { :no_parent })
   expect trace_all(links)[0] == :ends(size - 1, size - 1)

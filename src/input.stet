@@ -53,8 +53,21 @@ pub fn link_parents(log: [Attempt]) -> List<Link> fails BadInput {
 
 // Returns the position of each attempt's policy.
 pub fn find_layers(log: [Attempt], policies: [Policy]) -> List<Size> fails BadInput {
+  claim succeeds == has_one_policy_each(log, policies)
+  claim if succeeds {
+    result.size == log.size and every at, layer in result {
+      layer < policies.size and policies[layer].layer == log[at].layer
+    }
+  }
+
   var positions = Map<Str, Size>()
   for at, policy in policies {
+    invariant every layer, position in positions {
+      position < at and policies[position].layer == layer
+    }
+
+    invariant every i in 0..at { positions.get(policies[i].layer) == i }
+
     if positions.has(policy.layer) { fail :duplicate_policy(policy.layer) }
     positions[policy.layer] = at
   }
@@ -66,6 +79,15 @@ pub spec fn has_distinct_ids(log: [Attempt]) -> Bool {
   every i in 0..log.size {
     every j in 0..i { log[i].id != log[j].id }
   }
+}
+
+pub spec fn has_one_policy_each(log: [Attempt], policies: [Policy]) -> Bool {
+  (every i in 0..policies.size {
+    every j in 0..i { policies[i].layer != policies[j].layer }
+  })
+    and every attempt in log {
+      any policy in policies { policy.layer == attempt.layer }
+    }
 }
 
 spec fn is_link_of(log: [Attempt], attempt: Attempt, link: Link) -> Bool {

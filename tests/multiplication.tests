@@ -65,3 +65,9 @@ test "orphans and layers that nothing reached aren't measured" {
   ]
   expect audit(log, three_layers).layers.map(load => load.layer) == ["app"]
 }
+
+test "a chain that's too large to count is worse than any that can be counted" {
+  log = [tried("a", 0, 9), under("a", "app", tried("b", 1, 8))]
+  app = audit(log, [limited("app", 1 << 32)]).layers[0]
+  expect app.worst_case == :astronomical and app.worst_chain == ["app", "app"]
+}

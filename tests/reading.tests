@@ -83,3 +83,12 @@ test "a policy with a misspelled or impossible setting is refused" {
     ..,
   }
 }
+
+test "a refusal says which line and field are wrong" {
+  var message = ""
+  _ = parse_log("\n" + line(`"outcome":"success","retry_after_ms":"soon"`)) catch e {
+    message = "{e}"
+  }
+
+  expect message.starts_with("line 2: ") and message.contains("retry_after_ms")
+}
