@@ -14,3 +14,19 @@
 5. A client that keeps to its policy, its server's hints and its caller's patience is never accused.
 6. If nobody breaks a policy, no operation is tried more often than the worst case says.
 7. Clients are only said to retry in step if they really did retry together, more than once.
+
+## Other rules
+- A wait runs from the end of the call's previous attempt. So overlapping (hedged) attempts count as a wait that's too short.
+- Attempts are ordered by start, then by end, and then by their place in the log. An outcome is known from the instant that its attempt ends.
+- Every limit includes its edge. A call may end exactly at its deadline, and work exactly when its caller gives up.
+- Jitter is applied after `max_wait`, so `spread` and `added` may go past it. A range's ends are rounded outward to microseconds.
+- A `decorrelated` wait is held to the widest range for its retry, and not to the wait before it.
+- A hint binds later attempts at the same operation, and not the client's other work, since the log doesn't name servers. It lengthens the longest wait by as much as remains of it, and never shortens the shortest.
+- An operation is unsafe if any of its attempts says so. Repeating a safe one after a success is just another retry.
+- Work is held to the first of its ancestors to give up, however far above it that is.
+- If an attempt's parents loop, it's only compared with the other attempts of its own call.
+- A repeated id is refused even if the two attempts are identical.
+- The worst case is for one operation, with no tolerance. A layer's deadline lowers it if the shortest waits don't all fit. A caller's deadline doesn't lower it for the layers below, so it may be higher than any real run.
+- A group in step is within one layer, and first attempts don't count toward it. It has to be at least half of the calls that went on from its previous wave. If it has only just split from a larger crowd, it has to be twice the usual size, or stay together for one more wave.
+- A herd that's spread over more than the window, or that loses members between waves, is reported as several groups, which may overlap.
+- An attempt's JSON may have unknown fields, and a policy's may not. A policy with no `max_attempts` has no limit.
