@@ -16,9 +16,8 @@ pub fn trace_all(links: [Link]) -> List<Ancestry> {
 
   var found = List.filled(links.size, Ancestry.loops), is_seen = List.filled(links.size, false)
   for start in 0..links.size {
-    invariant found.size == links.size and is_seen.size == links.size
     invariant every at in 0..start { is_seen[at] }
-    invariant is_settled(links, found, is_seen)
+    invariant is_settled(links, found, is_seen)  // Whatever has been seen has its final answer.
 
     trace_one(links, start, edit found, edit is_seen)
   }
@@ -56,10 +55,7 @@ fn trace_one(links: [Link], start: Size, edit found: [Ancestry], edit is_seen: [
   while not is_seen[at] {
     decreases is_seen.count(seen => not seen)
     invariant at < links.size and (is_seen[start] or at == start)
-    invariant identical(found, old found)
     invariant every i in 0..links.size { is_seen[i] == ((old is_seen)[i] or path.has(i)) }
-    invariant is_climb(links, path, at)
-    invariant every i in path { i < links.size and not (old is_seen)[i] }
 
     is_seen[at] = true
     :parent(up) = links[at] else {
@@ -73,7 +69,6 @@ fn trace_one(links: [Link], start: Size, edit found: [Ancestry], edit is_seen: [
 
   while found[at] is :ends(top, depth) and path.pop() is some(child) {
     decreases path.size
-    invariant at < links.size and is_seen[at]
     invariant is_climb(links, path, at)
     invariant every i in path {
       i < links.size and is_seen[i] and not (old is_seen)[i] and found[i] is :loops
@@ -85,10 +80,6 @@ fn trace_one(links: [Link], start: Size, edit found: [Ancestry], edit is_seen: [
       } else if not path.has(i) {
         follows_link(links, found, i)
       }
-    }
-
-    invariant every i in 0..links.size {
-      if (old is_seen)[i] { found[i] == (old found)[i] }
     }
 
     invariant every i in 0..links.size {

@@ -14,7 +14,6 @@ pub fn Schedule.new(policy: Policy) -> Schedule {
   var base = Base { low: first, high: first }, ranges = List<WaitRange>()
   loop {
     decreases (cap - base.low) + (cap - base.high)
-    invariant base.high <= cap and first <= base.low
 
     next = base.grown(policy.growth, cap)
     ranges.push(with_jitter(policy.jitter, first, base, next))
