@@ -28,5 +28,6 @@
 - A repeated id is refused even if the two attempts are identical.
 - The worst case is for one operation, with no tolerance. A layer's deadline lowers it if the shortest waits don't all fit. A caller's deadline doesn't lower it for the layers below, so it may be higher than any real run.
 - A group in step is within one layer, and first attempts don't count toward it. It has to be at least half of the calls that went on from its previous wave. If it has only just split from a larger crowd, it has to be twice the usual size, or stay together for one more wave.
+- If a call changes hands, each client's own retries of it are followed separately in finding groups.
 - A herd that's spread over more than the window, or that loses members between waves, is reported as several groups, which may overlap.
 - An attempt's JSON may have unknown fields, and a policy's may not. A policy with no `max_attempts` has no limit.

@@ -41,7 +41,8 @@ pub fn find(
   groups
 }
 
-// A call's first retry in some wave. If it has one in a later wave, that's next in the list.
+// A client's first retry of a call in some wave. If it has one in a later wave, that's next in the
+// list.
 type Retry { client: Str, wave: Moment, has_next: Bool }
 
 // Each call is given without its first attempt.
@@ -54,12 +55,17 @@ fn retries_of(log: [Attempt], calls: [[Size]], window: Span) -> List<Retry> {
   times.sort_by_int(time => time.micros())
   starts = waves.starts(times, window)
 
-  var retries = List<Retry>()
+  var retries = List<Retry>(), by_client = List<Size>()
   for call in calls {
+    // A call can change hands, and a client only answers for the retries that it made.
+    by_client.clear()
+    by_client.extend(call)
+    by_client.sort_by(at => log[at].client[..])
+
     call_begins = retries.size
-    for at in call {
+    for at in by_client {
       wave = starts[times.partition_point(time => time < log[at].start)]
-      if retries.size > call_begins {
+      if retries.size > call_begins and retries[retries.size - 1].client == log[at].client {
         edit previous = retries[retries.size - 1]
         if previous.wave == wave { continue }
         previous.has_next = true

@@ -1,6 +1,6 @@
-import polite { Attempt, Lockstep, Options, audit }
+import polite { Attempt, Lockstep, Options, Span, audit }
 import random
-import ./helpers { at_ms, lenient_layers, tried }
+import ./helpers { at_ms, lenient_layers, tried, under }
 
 // One call, with an attempt at each of these times.
 fn calling(client: Str, starts: [Int], operation: Str = "get") -> List<Attempt> {
@@ -63,6 +63,30 @@ test "those who are left of a herd are a smaller group" {
     == [group(["a", "b", "c", "d"], [100, 300]), group(["a", "b", "c"], [300, 700])]
 }
 
+// One call for a parent, whose attempts are made by these clients at 0, 100, 200 ms and so on.
+fn taking_turns(parent: Str, clients: [Str]) -> List<Attempt> {
+  List.filled_by(clients.size, index => Attempt {
+    ..under(parent, "app", tried("{parent}-{index}", index * 100, index * 100)),
+    client: clients[index],
+  })
+}
+
+test "clients that take over calls aren't blamed for the retries before theirs" {
+  expect groups([
+    taking_turns("p", ["a", "a", "x"]),
+    taking_turns("q", ["b", "b", "y"]),
+    taking_turns("r", ["c", "c", "z"]),
+  ]) == []
+}
+
+test "clients that take turns at calls are in step in their own waves" {
+  expect groups([
+    taking_turns("p", ["a", "a", "x", "a", "x"]),
+    taking_turns("q", ["b", "b", "y", "b", "y"]),
+    taking_turns("r", ["c", "c", "z", "c", "z"]),
+  ]) == [group(["a", "b", "c"], [100, 300]), group(["x", "y", "z"], [200, 400])]
+}
+
 // Everyone fails at once, and then waits for up to 100, 200 and 400 ms.
 fn crowd(size: Size, seed: Int) -> List<List<Attempt>> {
   var rng = random.new(seed)
@@ -111,6 +135,64 @@ test "every client in a group really retried in each of its waves" (
           retry.client == client and wave <= retry.start <= wave + 10ms
         }))
       }
+    }
+  }
+}
+
+type CallCount = Int where 0 <= it <= 30
+type Window = Int where 0 <= it <= 12
+type Fewest = Int where 2 <= it <= 4
+
+// Calls in three layers, for original requests and for parents, which sometimes change hands. Most
+// keep to one beat, so groups are common.
+fn busy_calls(count: Size, seed: Int) -> List<List<Attempt>> {
+  var rng = random.new(seed)
+  List.filled_by(count, number => {
+    layer = lenient_layers[rng.below(2) * rng.below(3)].layer
+    parent = if rng.below(3) == 0 { none } else { some("{rng.below(count)}.0") }
+    var client = rng.below(8), start = rng.below(2) * 20
+    List.filled_by(1 + rng.below(6), index => {
+      if parent is not none and rng.below(4) == 0 { client = rng.below(8) }
+      start += if rng.below(4) == 0 { rng.below(25) } else { 20 }
+      Attempt {
+        ..tried("{number}.{index}", start, start),
+        parent,
+        layer,
+        client: "c{client}",
+        operation: "get{number}",
+      }
+    })
+  })
+}
+
+// Whether each wave has a retry of its own, so that one in two windows doesn't count twice.
+fn has_retry_for_each(starts: [Moment], waves: [Moment], window: Span) -> Bool {
+  var left = starts.sorted()
+  for wave in waves {
+    at = left.find_where(start => wave <= start <= wave + window) else return false
+    left.remove_range(0, at + 1)
+  }
+
+  true
+}
+
+test "that holds in every layer, for any options, and when calls change hands" (
+  count: CallCount,
+  seed: Int,
+  window_ms: Window,
+  step_clients: Fewest,
+) {
+  calls = busy_calls(count, seed)
+  retries = calls.flat_map(call => copy call[1..])
+  step_window = window_ms * 1ms
+  found = groups(calls, Options { step_window, step_clients })
+  expect found.map(herd => -herd.clients.size).is_sorted()
+  for herd in found {
+    expect Set.of(herd.clients).size == herd.clients.size and herd.clients.size >= step_clients
+    expect Set.of(herd.waves).size == herd.waves.size and herd.waves.is_sorted()
+    for client in herd.clients {
+      own = retries.filter(retry => retry.layer == herd.layer and retry.client == client)
+      expect has_retry_for_each(own.map(retry => retry.start), herd.waves, step_window)
     }
   }
 }
