@@ -1,26 +1,40 @@
 // Compares whole audits with a slow model that's written from the rules, and shares no code with
 // the package.
-import polite { Attempt, Options, Outcome, Policy, Problem, audit }
-import random
+import polite {
+  Attempt, Bound, Factor, Jitter, Options, Orphan, Outcome, Policy, Problem, Request, WaitRange,
+  audit,
+}
+import random { Rng }
 import ./helpers { at_ms }
 
-// Every layer waits 1 to 2 ms, then 2 to 4 ms, and 3 to 6 ms from then on.
-const app = Policy {
-  layer: "app",
-  max_attempts: 3,
-  first_wait: 2ms,
-  max_wait: 6ms,
-  jitter: :equal,
-  deadline: 15ms,
+// Every time here is a whole number of milliseconds, so the model has nothing to round.
+fn drawn_policy(edit rng: Rng, layer: Str) -> Policy {
+  jitters = [Jitter.exact, :full, :equal, :spread(50), :added(1ms), :decorrelated]
+  Policy {
+    layer,
+    max_attempts: if rng.below(4) == 0 { none } else { 1 + rng.below(4) },
+    first_wait: rng.below(3) * 2ms,
+    growth: Factor.units(100 + rng.below(3) * 100),
+    max_wait: if rng.below(3) == 0 { none } else { rng.below(5) * 2ms },
+    jitter: jitters[rng.below(jitters.size)],
+    deadline: if rng.below(3) == 0 { none } else { rng.below(20) * 1ms },
+  }
 }
 
-const policies = [app, Policy { ..app, layer: "db", max_attempts: 2, deadline: none }]
+fn drawn_policies(edit rng: Rng) -> List<Policy> {
+  var policies: List<Policy> = ["app", "db", "unused"].map(layer => drawn_policy(edit rng, layer))
+  rng.shuffle(edit policies)
+  policies
+}
+
+fn policy_of(policies: [Policy], attempt: Attempt) -> Policy {
+  policies.first_where(policy => policy.layer == attempt.layer) else panic("each layer has one")
+}
 
 // Has few names and times, so that repeats and ties are common. A parent may be anywhere or
 // nowhere.
-fn tangled_log(size: Size, seed: Int) -> List<Attempt> {
-  var rng = random.new(seed)
-  List.filled_by(size, at => {
+fn tangled_log(edit rng: Rng, size: Size) -> List<Attempt> {
+  var log = List.filled_by(size, at => {
     start = rng.below(20)
     parent = if rng.below(6) == 0 { rng.below(size + 1) } else { rng.below(at / 2 + 1) }
     Attempt {
@@ -36,6 +50,9 @@ fn tangled_log(size: Size, seed: Int) -> List<Attempt> {
       retry_after: if rng.below(3) == 0 { rng.below(9) * 1ms } else { none },
     }
   })
+
+  rng.shuffle(edit log)
+  log
 }
 
 // The attempt and those above it, nearest first. It's none if they never end.
@@ -57,101 +74,182 @@ fn path(log: [Attempt], attempt: Attempt) -> Text {
   steps.map(step => "{step.layer} {step.operation}").join("/") + "/" + origin
 }
 
-// A problem's kind, with its number or its time in milliseconds.
-fn summary(problem: Problem) -> Text {
-  match problem {
-    :too_many_attempts(number, _) => "many {number}"
-    :wait_too_short(waited, _) => "short {waited.ms()}"
-    :wait_too_long(waited, _) => "long {waited.ms()}"
-    :past_deadline(overrun) => "late {overrun.ms()}"
-    :ignored_hint(_, too_soon_by) => "hint {too_soon_by.ms()}"
-    :outlived_caller(_, overrun) => "outlived {overrun.ms()}"
-    :after_permanent_error(_) => "permanent"
-    :unsafe_repeat(_) => "unsafe"
+fn base_wait(policy: Policy, retry: Int) -> Duration {
+  grown = policy.first_wait * (policy.growth.units / 100).pow(retry - 1)
+  min(grown, policy.max_wait else grown)
+}
+
+fn model_range(policy: Policy, retry: Int) -> (Duration, Duration) {
+  base = base_wait(policy, retry)
+  match policy.jitter {
+    :exact => (base, base)
+    :full => (0s, base)
+    :equal => (base / 2, base)
+    :spread(percent) => (base - base * percent / 100, base + base * percent / 100)
+    :added(extra) => (base, base + extra)
+    :decorrelated => (base_wait(policy, 1), base_wait(policy, retry + 1))
   }
 }
 
-fn model_problems(log: [Attempt], paths: [Text], at: Size, tolerance: Duration) -> List<Text> {
+// The ways that one problem may be reported. There are several if other attempts tie for the blame,
+// and none if there's no problem.
+type Choices = List<Problem>
+
+fn hint_ends(attempt: Attempt) -> Moment? { attempt.end + try attempt.retry_after }
+
+// `before` has the operation's earlier attempts.
+fn repeat_problems(this: Attempt, before: [Attempt], is_unsafe: Bool) -> List<Choices> {
+  refused = before.filter(other => other.outcome == :permanent and other.end <= this.start)
+  risky = before.filter(other => other.end > this.start or other.outcome is :success | :unknown)
+  [
+    refused
+      .filter(other => other.end == refused.map(a => a.end).min())
+      .map(other => Problem.after_permanent_error(other.id)),
+    risky.filter(_ => is_unsafe).map(other => Problem.unsafe_repeat(other.id)),
+  ]
+}
+
+// `call` has the call's earlier attempts, in order.
+fn pacing_problems(
+  this: Attempt,
+  call: [Attempt],
+  policy: Policy,
+  quiet_until: Moment?,
+  tolerance: Duration,
+) -> List<Problem> {
+  var found = List<Problem>()
+  if policy.max_attempts is some(limit) and call.size >= limit {
+    found.push(:too_many_attempts(call.size + 1, limit))
+  }
+
+  if policy.deadline is some(deadline) {
+    late = this.end - (call.first()?.start else this.start) - deadline
+    if late > tolerance { found.push(:past_deadline(late)) }
+  }
+
+  if call.last() is some(previous) {
+    waited = this.start - previous.end
+    (shortest, longest) = model_range(policy, call.size)
+    held = max((quiet_until else previous.end) - previous.end, 0s)
+    allowed = WaitRange { shortest, longest: longest + held }
+    if waited + tolerance < shortest { found.push(:wait_too_short(waited, allowed)) }
+    if waited - tolerance > longest + held { found.push(:wait_too_long(waited, allowed)) }
+  }
+
+  found
+}
+
+fn model_problems(
+  log: [Attempt],
+  paths: [Text],
+  at: Size,
+  policy: Policy,
+  tolerance: Duration,
+) -> List<Choices> {
   this = log[at]
-  var same = List<Attempt>(), before = List<Attempt>(), found = List<Text>()
+  var same = List<Attempt>(), before = List<Attempt>()
   for index, other in log {
     if paths[index] != paths[at] { continue }
     same.push(other)
     if (other.start, other.end, index) < (this.start, this.end, at) { before.push(other) }
   }
 
+  var found = repeat_problems(this, before, same.any(other => not other.is_safe_to_repeat))
   ended = before.filter(other => other.end <= this.start)
-  if ended.any(other => other.outcome == :permanent) { found.push("permanent") }
-  harmless = ended.count(other => other.outcome == :transient or other.outcome == :permanent)
-  if harmless < before.size and same.any(other => not other.is_safe_to_repeat) {
-    found.push("unsafe")
-  }
-
-  quiet_until = ended.filter_map(other => other.end + try other.retry_after).max()
+  quiet_until = ended.filter_map(hint_ends).max()
   if quiet_until is some(time) and time - this.start > tolerance {
-    found.push("hint {(time - this.start).ms()}")
+    askers = ended.filter(other => hint_ends(other) == time)
+    found.push(askers.map(other => Problem.ignored_hint(other.id, time - this.start)))
   }
 
   call = before.filter(other => other.parent == this.parent).sorted_by(a => (a.start, a.end))
-  if call.size >= (if this.layer == "app" { 3 } else { 2 }) { found.push("many {call.size + 1}") }
-  late = this.end - (call.first()?.start else this.start) - 15ms
-  if this.layer == "app" and late > tolerance { found.push("late {late.ms()}") }
-  if call.last() is some(previous) {
-    waited = this.start - previous.end
-    base = min(call.size, 3) * 2ms
-    held = max((quiet_until else previous.end) - previous.end, 0s)
-    if waited + tolerance < base / 2 { found.push("short {waited.ms()}") }
-    if waited - tolerance > base + held { found.push("long {waited.ms()}") }
+  for problem in pacing_problems(this, call, policy, quiet_until, tolerance) {
+    found.push([problem])
   }
 
-  callers = chain(log, this) else [this]
-  for gave_up in callers[1..]
-      .filter(a => a.outcome != :success)
-      .map(a => a.end)
-      .sorted()
-      .first_items(1) {
-    if this.end - gave_up > tolerance { found.push("outlived {(this.end - gave_up).ms()}") }
+  quitters = (chain(log, this) else [this])[1..].filter(caller => caller.outcome != :success)
+  if quitters.map(caller => caller.end).min() is some(time) and this.end - time > tolerance {
+    earliest = quitters.filter(caller => caller.end == time)
+    found.push(earliest.map(caller => Problem.outlived_caller(caller.id, this.end - time)))
   }
 
-  found.sorted()
+  found.filter(choices => not choices.is_empty())
+}
+
+// Counts the attempts of clients that take no time and always wait the least. None is unlimited.
+fn model_worst_case(policies: [Policy]) -> Int? {
+  var total = 1
+  for policy in policies {
+    var attempts = 1, elapsed = 0s
+    while policy.max_attempts != attempts {
+      elapsed += model_range(policy, attempts).0
+      if policy.deadline is some(deadline) and elapsed > deadline { break }
+      if attempts > 25 { return none }  // No limit or deadline that's drawn allows this many.
+      attempts += 1
+    }
+
+    total *= attempts
+  }
+
+  total
 }
 
 type LogSize = Int where 0 <= it <= 24
+type Tolerance = Int where 0 <= it <= 2
 
-test "the violations are the model's" (size: LogSize, seed: Int, is_tolerant: Bool) {
-  log = tangled_log(size, seed)
+test "the violations are the model's" (size: LogSize, seed: Int, tolerance_ms: Tolerance) {
+  var rng = random.new(seed)
+  log = tangled_log(edit rng, size)
+  policies = drawn_policies(edit rng)
   paths = log.map(attempt => path(log, attempt))
-  tolerance = if is_tolerant { 1ms } else { 0s }
+  tolerance = tolerance_ms * 1ms
   violations = audit(log, policies, Options { tolerance }).violations
+  expect violations == log.flat_map(attempt => violations.filter(v => v.attempt == attempt.id))
   for at, attempt in log {
-    found = violations.filter(v => v.attempt == attempt.id).map(v => summary(v.problem)).sorted()
-    expect found == model_problems(log, paths, at, tolerance)
+    found = violations.filter(v => v.attempt == attempt.id)
+    expected = model_problems(log, paths, at, policy_of(policies, attempt), tolerance)
+    expect found.size == expected.size
+    expect found.all(v => v.layer == attempt.layer and v.client == attempt.client)
+    for choices in expected { expect found.count(v => choices.has(v.problem)) == 1 }
   }
 }
 
 test "the requests, orphans and loads are the model's" (size: LogSize, seed: Int) {
-  log = tangled_log(size, seed)
-  report = audit(log, policies)
-  var attributed = List<Attempt>()
+  var rng = random.new(seed)
+  log = tangled_log(edit rng, size)
+  policies = drawn_policies(edit rng)
+  var requests = Map<Request, List<Text>>(), orphans = List<Orphan>(), attributed = List<Attempt>()
   for attempt in log {
-    top = (chain(log, attempt) else [attempt]).last() else panic("a chain has its own attempt")
-    expect report.orphans.count(orphan => orphan.attempt == attempt.id)
-      == Int(top.parent is not none)
-    if top.parent is none { attributed.push(attempt) }
-    for request, ids in report.requests {
-      is_its_own = top.parent is none
-        and (request.client, request.layer, request.operation)
-          == (top.client, top.layer, top.operation)
-      expect ids.count(id => id == attempt.id) == Int(is_its_own)
+    top = chain(log, attempt)?.last() else {
+      orphans.push(Orphan { attempt: attempt.id, reason: :parents_loop })
+      continue
+    }
+
+    if top.parent is some(id) {
+      orphans.push(Orphan { attempt: attempt.id, reason: :missing_ancestor(id) })
+    } else {
+      request = Request { client: top.client, layer: top.layer, operation: top.operation }
+      requests.get_or_insert(request, []).push(attempt.id)
+      attributed.push(attempt)
     }
   }
 
-  expect report.layers.sum(load => load.attempts) == attributed.size
+  report = audit(log, policies)
+  expect report.requests == requests and report.orphans == orphans
+  expect report.layers.map(load => load.layer)
+    == policies.map(policy => policy.layer).filter(layer => attributed.any(a => a.layer == layer))
   for load in report.layers {
     attempts = attributed.filter(attempt => attempt.layer == load.layer)
     by_path = attempts.group_by(attempt => path(log, attempt))
     expect load.attempts == attempts.size and load.operations == by_path.size
     expect load.peak == by_path.values().map(same => same.size).max()
     expect load.calls == attempts.group_by(a => (path(log, a), a.parent else "")).size
+
+    chains = attempts.map(a => (chain(log, a) else panic("it isn't an orphan")).reversed())
+    bounds = chains.map(steps => model_worst_case(steps.map(step => policy_of(policies, step))))
+    worst = if bounds.has(none) { none } else { bounds.filter_map(bound => bound).max() }
+    expect load.worst_case == if worst is some(most) { Bound.at_most(most) } else { :unlimited }
+    expect chains.map(steps => steps.map(step => step.layer)).find(load.worst_chain) is some(index)
+      and bounds[index] == worst
   }
 }
