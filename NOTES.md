@@ -5,6 +5,7 @@
 - **Is it a repeat when a caller's retry makes a lower layer do the same thing again?** It's taken to be one, since the card is charged twice either way. So the rules on permanent errors, unsafe operations and hints look across a caller's retries. Limits, waits and deadlines start again for each of them.
 - **What about repeating an unsafe operation that succeeded?** SPEC.md names only an unknown outcome. It's flagged too, since the harm is then certain.
 - **When has a caller given up?** It's taken to be when its attempt ends in anything but success. Work that outlives a success is a background job, and isn't flagged.
+- **Which of two attempts came first, if they have the same start and end?** It's taken to be the first in the log. A coarse clock can give two attempts one instant, and if the log then swaps them, a polite client can be accused (rule 5) or a retry missed (rules 2 and 3).
 
 ## Rules that must always hold
 1. A wait inside my policy's random range is never called too short or too long.

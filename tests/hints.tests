@@ -42,6 +42,12 @@ test "a hint only binds once it has arrived" {
     == [("c", :ignored_hint("b", 4ms))]
 }
 
+test "of two attempts at one instant, the first in the log came first" {
+  (plain, hinted) = (tried("a", 5, 5), asking(15ms, tried("b", 5, 5)))
+  expect problems([plain, hinted]) == []
+  expect problems([hinted, plain]) == [("a", :ignored_hint("b", 15ms))]
+}
+
 test "a hint still holds when the caller retries" {
   expect problems([
     tried("a1", 0, 10),
