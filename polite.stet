@@ -68,12 +68,12 @@ pub fn audit(log: [Attempt], declared: [Policy], options: Options = Options {}) 
       and input.has_one_policy_each(log, declared)
       and every attempt in log { attempt.start <= attempt.end })
 
-  // There are as many places as attempts, and each has one, so none has two.
+  // Rule 4. Each attempt is in its right place. There are only as many places as attempts, so none
+  // has two.
   claim if succeeds {
     result.requests.values().sum(ids => ids.size) + result.orphans.size == log.size
-      and every attempt in log {
-        (any _, ids in result.requests { ids.has(attempt.id) })
-          or result.orphans.any(orphan => orphan.attempt == attempt.id)
+      and every at in 0..log.size {
+        attribution.is_attributed(log, at, result.requests, result.orphans)
       }
   }
 
@@ -81,6 +81,7 @@ pub fn audit(log: [Attempt], declared: [Policy], options: Options = Options {}) 
   layers = input.find_layers(log, declared)
   links = input.link_parents(log)
   ancestries = ancestry.trace_all(links)
+  proof ancestry.links_give_tops(log, links, ancestries)
   grouped = operations.group(log, layers, links, ancestries)
   attribution.Attribution { requests, orphans } = attribution.attribute(log, ancestries)
   findings = check_operations(log, declared, grouped, options.tolerance)

@@ -1,4 +1,8 @@
 // Follows each attempt's chain of parents to its end. Attempts are just positions in the log here.
+import ./attempts { Attempt }
+import ./terms { parent_of, top_of, top_within }
+
+part proofs/ancestry
 
 pub type Link = no_parent | missing_parent | parent(Size)
 
@@ -88,6 +92,30 @@ fn trace_one(links: [Link], start: Size, edit found: [Ancestry], edit is_seen: [
 
     found[child] = :ends(top, depth + 1)
     at = child
+  }
+}
+
+// The links and the ancestries say what the log does.
+pub spec fn is_traced(log: [Attempt], links: [Link], found: [Ancestry]) -> Bool {
+  links.size == log.size and found.size == log.size and every at in 0..log.size {
+    is_link_of(log, at, links[at])
+      and follows_link(links, found, at)
+      and is_ancestry_of(log, at, found[at])
+  }
+}
+
+pub spec fn is_link_of(log: [Attempt], at: Int, link: Link) -> Bool {
+  0 <= at < log.size and match link {
+    :no_parent => log[at].parent is none and parent_of(log, at) is none
+    :missing_parent => log[at].parent is not none and parent_of(log, at) is none
+    :parent(up) => up < log.size and log[at].parent == log[up].id and parent_of(log, at) == up
+  }
+}
+
+pub spec fn is_ancestry_of(log: [Attempt], at: Int, ancestry: Ancestry) -> Bool {
+  match ancestry {
+    :ends(top, depth) => top_of(log, at) == top and depth < log.size
+    :loops => top_of(log, at) is none
   }
 }
 

@@ -1,5 +1,5 @@
 // Checks a log and its policies, and turns the names in the log into positions.
-import ./ancestry { Link }
+import ./ancestry { Link, is_link_of }
 import ./attempts { Attempt }
 import ./policies { Policy }
 
@@ -33,7 +33,7 @@ pub fn check_times(log: [Attempt]) fails BadInput {
 pub fn link_parents(log: [Attempt]) -> List<Link> fails BadInput {
   claim succeeds == has_distinct_ids(log)
   claim if succeeds {
-    result.size == log.size and every at, link in result { is_link_of(log, log[at], link) }
+    result.size == log.size and every at, link in result { is_link_of(log, at, link) }
   }
 
   var positions = Map<Str, Size>()
@@ -88,12 +88,4 @@ pub spec fn has_one_policy_each(log: [Attempt], policies: [Policy]) -> Bool {
     and every attempt in log {
       any policy in policies { policy.layer == attempt.layer }
     }
-}
-
-spec fn is_link_of(log: [Attempt], attempt: Attempt, link: Link) -> Bool {
-  match link {
-    :no_parent => attempt.parent is none
-    :missing_parent => attempt.parent is some(id) and every other in log { other.id != id }
-    :parent(up) => up < log.size and attempt.parent is some(id) and log[up].id == id
-  }
 }

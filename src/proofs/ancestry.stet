@@ -1,0 +1,51 @@
+part of ancestry
+
+// Ancestries that agree with each link have the tops that the log does.
+pub proof fn links_give_tops(log: [Attempt], links: [Link], found: [Ancestry]) {
+  require is_linked(log, links, found)
+  claim is_traced(log, links, found)
+
+  prove every at in 0..log.size { is_ancestry_of(log, at, found[at]) } by {
+    depth_is_below_size(log, links, found, at)
+    top_within_depth(log, links, found, at, log.size)
+    unfold top_of(log, at)
+  }
+}
+
+pub spec fn is_linked(log: [Attempt], links: [Link], found: [Ancestry]) -> Bool {
+  links.size == log.size and found.size == log.size and every at in 0..log.size {
+    is_link_of(log, at, links[at]) and follows_link(links, found, at)
+  }
+}
+
+proof fn top_within_depth(log: [Attempt], links: [Link], found: [Ancestry], at: Int, most: Int) {
+  require is_linked(log, links, found), 0 <= at < log.size, most >= 0
+  decreases most
+  claim if found[at] is :ends(top, depth) and depth <= most {
+    top_within(log, at, most) == top
+  } else {
+    top_within(log, at, most) is none
+  }
+
+  if links[at] is :parent(up) and most > 0 { top_within_depth(log, links, found, up, most - 1) }
+}
+
+// A chain has a different attempt at each depth.
+proof fn depth_is_below_size(log: [Attempt], links: [Link], found: [Ancestry], at: Int) {
+  require is_linked(log, links, found), 0 <= at < log.size
+  claim if found[at] is :ends(_, depth) { depth < log.size }
+
+  if found[at] is :ends(_, depth) {
+    pigeonhole_in_range(chain_to(log, links, found, at, depth), i => i, 0, log.size)
+  }
+}
+
+spec fn chain_to(log: [Attempt], links: [Link], found: [Ancestry], at: Int, depth: Int) -> [Int] {
+  require is_linked(log, links, found), 0 <= at < log.size
+  require found[at] is :ends(_, own) and own == depth
+  decreases depth
+  claim result.size == depth + 1
+  claim every k, i in result { 0 <= i < log.size and found[i] is :ends(_, own) and own == k }
+
+  if links[at] is :parent(up) { chain_to(log, links, found, up, depth - 1) + [at] } else { [at] }
+}
