@@ -36,9 +36,29 @@ pub fn parent_in_chain(link: Link, ancestry: Ancestry) -> Size? {
 
 // Returns every position, with each one after its `parent_in_chain`.
 pub fn parents_first(ancestries: [Ancestry]) -> List<Size> {
+  claim is_parents_first(ancestries, result)
+
   var order = List<Size>.filled_by(ancestries.size, at => at)
+  spec unsorted = order
   order.sort_by_int(at => if ancestries[at] is :ends(_, depth) { depth } else { 0 })
+  prove every at in 0..ancestries.size { unsorted[at] == at and order.has(at) }
   order
+}
+
+// It has each position once, from the shallowest to the deepest.
+pub spec fn is_parents_first(ancestries: [Ancestry], order: [Size]) -> Bool {
+  order.size == ancestries.size
+    and (every at in 0..ancestries.size { order.has(at) })
+    and (every at in order { at < ancestries.size })
+    and every k in 0..order.size {
+      every j in 0..k {
+        order[j] != order[k] and depth_of(ancestries[order[j]]) <= depth_of(ancestries[order[k]])
+      }
+    }
+}
+
+pub spec fn depth_of(ancestry: Ancestry) -> Int {
+  if ancestry is :ends(_, depth) { depth } else { 0 }
 }
 
 // Climbs from `start` to an attempt that was seen before or has no parent, and then passes its

@@ -60,6 +60,8 @@ pub fn find_layers(log: [Attempt], policies: [Policy]) -> List<Size> fails BadIn
     }
   }
 
+  claim if succeeds { numbers_layers(log, result) }
+
   var positions = Map<Str, Size>()
   for at, policy in policies {
     invariant every layer, position in positions {
@@ -88,4 +90,11 @@ pub spec fn has_one_policy_each(log: [Attempt], policies: [Policy]) -> Bool {
     and every attempt in log {
       any policy in policies { policy.layer == attempt.layer }
     }
+}
+
+// Two attempts have the same number exactly when they're in the same layer.
+pub spec fn numbers_layers(log: [Attempt], layers: [Size]) -> Bool {
+  layers.size == log.size and every a in 0..log.size {
+    every b in 0..log.size { (layers[a] == layers[b]) == (log[a].layer == log[b].layer) }
+  }
 }

@@ -29,3 +29,51 @@ pub spec fn top_within(log: [Attempt], at: Int, links: Int) -> Int? {
   up = parent_of(log, at) else return at
   if links <= 0 { none } else { top_within(log, up, links - 1) }
 }
+
+// Attempts are ordered by start, then by end, and then by their place in the log.
+pub spec fn precedes(log: [Attempt], a: Int, b: Int) -> Bool {
+  0 <= a < log.size
+    and 0 <= b < log.size
+    and if log[a].start != log[b].start {
+      log[a].start < log[b].start
+    } else if log[a].end != log[b].end {
+      log[a].end < log[b].end
+    } else {
+      a < b
+    }
+}
+
+// The same work for the same parent, or for the same client if there's no parent.
+pub spec fn same_call(log: [Attempt], a: Int, b: Int) -> Bool {
+  same_work(log, a, b)
+    and log[a].parent == log[b].parent
+    and (log[a].parent is not none or log[a].client == log[b].client)
+}
+
+// The same call, or else the same work for two attempts at one operation, whose parents don't loop.
+pub spec fn same_operation(log: [Attempt], a: Int, b: Int) -> Bool {
+  opaque
+
+  claim if result { same_work(log, a, b) }
+  claim if same_call(log, a, b) { result }
+
+  same_operation_within(log, a, b, log.size)
+}
+
+pub spec fn same_operation_within(log: [Attempt], a: Int, b: Int, links: Int) -> Bool {
+  decreases links
+
+  if same_call(log, a, b) { return true }
+  if links <= 0 or top_of(log, a) is none or top_of(log, b) is none { return false }
+  same_work(log, a, b)
+    and parent_of(log, a) is some(above_a)
+    and parent_of(log, b) is some(above_b)
+    and same_operation_within(log, above_a, above_b, links - 1)
+}
+
+pub spec fn same_work(log: [Attempt], a: Int, b: Int) -> Bool {
+  0 <= a < log.size
+    and 0 <= b < log.size
+    and log[a].layer == log[b].layer
+    and log[a].operation == log[b].operation
+}

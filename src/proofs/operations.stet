@@ -1,0 +1,152 @@
+part of operations
+
+// This is the key that `gather` looks an attempt's operation up by.
+spec fn is_named(
+  log: [Attempt],
+  layers: [Size],
+  links: [Link],
+  ancestries: [Ancestry],
+  operation_of: [Size],
+  at: Int,
+  name: (Scope, Size, Str),
+) -> Bool {
+  name.1 == layers[at]
+    and name.2 == log[at].operation
+    and if links[at] is :parent(up) and ancestries[at] is :ends(_, _) {
+      name.0 is :operation(above) and above == operation_of[up]
+    } else if log[at].parent is some(id) {
+      name.0 is :parent_id(same) and same == id
+    } else {
+      name.0 is :client(client) and client == log[at].client
+    }
+}
+
+spec fn is_numbered(
+  log: [Attempt],
+  layers: [Size],
+  links: [Link],
+  ancestries: [Ancestry],
+  operation_of: [Size],
+  names: [(Scope, Size, Str)],
+) -> Bool {
+  is_traced(log, links, ancestries)
+    and numbers_layers(log, layers)
+    and operation_of.size == log.size
+    and names.all_distinct(name => name)
+    and every at in 0..log.size {
+      operation_of[at] < names.size
+        and is_named(log, layers, links, ancestries, operation_of, at, names[operation_of[at]])
+    }
+}
+
+proof fn numbers_match(
+  log: [Attempt],
+  layers: [Size],
+  links: [Link],
+  ancestries: [Ancestry],
+  operation_of: [Size],
+  names: [(Scope, Size, Str)],
+  a: Int,
+  b: Int,
+) {
+  require is_numbered(log, layers, links, ancestries, operation_of, names)
+  require 0 <= a < log.size, 0 <= b < log.size
+  claim same_operation(log, a, b) == (operation_of[a] == operation_of[b])
+
+  numbers_match_within(log, layers, links, ancestries, operation_of, names, a, b, log.size)
+  unfold same_operation(log, a, b)
+}
+
+proof fn numbers_match_within(
+  log: [Attempt],
+  layers: [Size],
+  links: [Link],
+  ancestries: [Ancestry],
+  operation_of: [Size],
+  names: [(Scope, Size, Str)],
+  a: Int,
+  b: Int,
+  most: Int,
+) {
+  require is_numbered(log, layers, links, ancestries, operation_of, names)
+  require 0 <= a < log.size, 0 <= b < log.size, depth_of(ancestries[a]) <= most
+  decreases most
+  claim same_operation_within(log, a, b, most) == (operation_of[a] == operation_of[b])
+
+  prove if log[a].parent == log[b].parent { parent_of(log, a) == parent_of(log, b) } by {
+    unfold parent_of(log, a)
+    unfold parent_of(log, b)
+  }
+
+  prove (operation_of[a] == operation_of[b]) == (names[operation_of[a]] == names[operation_of[b]])
+
+  if ancestries[a] is :ends(_, _)
+      and links[a] is :parent(above_a)
+      and links[b] is :parent(above_b) {
+    numbers_match_within(
+      log,
+      layers,
+      links,
+      ancestries,
+      operation_of,
+      names,
+      above_a,
+      above_b,
+      most - 1,
+    )
+  }
+}
+
+spec fn is_call_for(
+  log: [Attempt],
+  links: [Link],
+  attempts: [Size],
+  link: Link,
+  call: [Size],
+) -> Bool {
+  is_whole_call(log, call)
+    and is_in_order(log, call)
+    and (every at in call { attempts.has(at) and links.get(at) == link })
+    and every at in attempts {
+      if links.get(at) == link { call.has(at) }
+    }
+}
+
+proof fn filter_is_call(log: [Attempt], links: [Link], attempts: [Size], link: Link, call: [Size]) {
+  require is_whole_operation(log, attempts), is_in_order(log, attempts)
+  require links.size == log.size, every at, own in links { ancestry.is_link_of(log, at, own) }
+  require call.size > 0, call == attempts.filter(at => links[at] == link)
+  claim is_call_for(log, links, attempts, link, call)
+
+  filter_keeps_order(log, links, attempts, link)
+  prove every at in call { attempts.has(at) and links[at] == link }
+  prove every at in attempts {
+    if links[at] == link { call.has(at) }
+  }
+
+  prove every a in call {
+    every b in 0..log.size { call.has(b) == same_call(log, a, b) }
+  } by {
+    prove attempts.has(a) and links[a] == link
+    prove attempts.has(b) == same_operation(log, a, b)
+    calls_go_by_links(log, links[a], links[b], a, b)
+  }
+}
+
+proof fn filter_keeps_order(log: [Attempt], links: [Link], attempts: [Size], link: Link) {
+  require is_in_order(log, attempts), every at in attempts { at < links.size }
+  claim is_in_order(log, attempts.filter(at => links[at] == link))
+
+  if attempts.size > 0 {
+    filter_keeps_order(log, links, attempts[..attempts.size - 1], link)
+  }
+}
+
+proof fn calls_go_by_links(log: [Attempt], link_a: Link, link_b: Link, a: Int, b: Int) {
+  require ancestry.is_link_of(log, a, link_a), ancestry.is_link_of(log, b, link_b)
+  claim same_call(log, a, b) == (same_operation(log, a, b) and link_a == link_b)
+
+  unfold same_operation(log, a, b)
+  unfold parent_of(log, a)
+  unfold parent_of(log, b)
+}
