@@ -11,12 +11,13 @@ import ./src/hints
 import ./src/input
 import ./src/lockstep
 import ./src/multiplication
+import ./src/offenses { repeats_unsafely, retries_refusal }
 import ./src/operations
 import ./src/pacing
 import ./src/policies
 import ./src/reading
 import ./src/repeats
-import ./src/violations
+import ./src/violations { is_flagged }
 import ./src/waits
 import ./src/worst_cases
 
@@ -68,6 +69,26 @@ pub fn audit(log: [Attempt], declared: [Policy], options: Options = Options {}) 
       and input.has_one_policy_each(log, declared)
       and every attempt in log { attempt.start <= attempt.end })
 
+  // Rule 2. Retrying after a permanent error is always flagged.
+  claim if succeeds {
+    every at, attempt in log {
+      every earlier in 0..log.size {
+        if retries_refusal(log, at, earlier) { is_flagged(result.violations, attempt, :refusal) }
+      }
+    }
+  }
+
+  // Rule 3. So is repeating an unsafe operation that may have been done.
+  claim if succeeds {
+    every at, attempt in log {
+      every earlier in 0..log.size {
+        if repeats_unsafely(log, at, earlier) {
+          is_flagged(result.violations, attempt, :unsafe_repeat)
+        }
+      }
+    }
+  }
+
   // Rule 4. Each attempt is in its right place. There are only as many places as attempts, so none
   // has two.
   claim if succeeds {
@@ -101,12 +122,18 @@ fn check_operations(
   grouped: [operations.Operation],
   tolerance: Span,
 ) -> List<violations.Finding> {
+  proved require operations.is_grouped(log, grouped)
+  claim every at in 0..log.size { repeats.has_repeats_found(log, result, at) }
+
   schedules = declared.map(policy => waits.Schedule(policy))
   received = hints.find_all(log, grouped)
   var findings = List<violations.Finding>()
-  for operation in grouped {
-    findings.append(repeats.after_permanent_errors(log, operation.attempts))
-    findings.append(repeats.unsafe_repeats(log, operation.attempts))
+  for index, operation in grouped {
+    invariant every i in 0..index {
+      every at in grouped[i].attempts { repeats.has_repeats_found(log, findings, at) }
+    }
+
+    findings.append(repeats.check_operation(log, operation.attempts))
 
     policy = declared[operation.layer]
     schedule = schedules[operation.layer]

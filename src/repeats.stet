@@ -1,9 +1,50 @@
 // Finds the repeats that no policy or tolerance can excuse. Each check takes all of an operation's
 // attempts in order, so it sees a repeat that came from a caller's retry too.
 import ./attempts { Attempt }
-import ./violations { Finding }
+import ./offenses { repeats_unsafely, retries_refusal }
+import ./operations { is_in_order, is_whole_operation }
+import ./violations { Finding, Problem, is_found }
 
-pub fn after_permanent_errors(log: [Attempt], order: [Size]) -> List<Finding> {
+pub fn check_operation(log: [Attempt], order: [Size]) -> List<Finding> {
+  proved require is_whole_operation(log, order), is_in_order(log, order)
+  claim every at in order { has_repeats_found(log, result, at) }
+  claim every found in result { is_true_repeat(log, found.at, found.problem) }
+
+  refusals = after_permanent_errors(log, order)
+  repeats = unsafe_repeats(log, order)
+  prove every k in 0..order.size {
+    every earlier in 0..log.size {
+      (if retries_refusal(log, order[k], earlier) { follows_permanent_error(log, order, k) })
+        and if repeats_unsafely(log, order[k], earlier) {
+          is_unsafe(log, order) and may_already_be_done(log, order, k)
+        }
+    }
+  } by {
+    operations.earlier_is_before(log, order, k, earlier)
+  }
+
+  refusals + repeats
+}
+
+pub spec fn has_repeats_found(log: [Attempt], findings: [Finding], at: Int) -> Bool {
+  every earlier in 0..log.size {
+    (if retries_refusal(log, at, earlier) { is_found(findings, at, :refusal) })
+      and if repeats_unsafely(log, at, earlier) { is_found(findings, at, :unsafe_repeat) }
+  }
+}
+
+pub spec fn is_true_repeat(log: [Attempt], at: Int, problem: Problem) -> Bool {
+  any earlier in 0..log.size {
+    (problem is :after_permanent_error(id)
+        and id == log[earlier].id
+        and retries_refusal(log, at, earlier))
+      or (problem is :unsafe_repeat(id)
+        and id == log[earlier].id
+        and repeats_unsafely(log, at, earlier))
+  }
+}
+
+fn after_permanent_errors(log: [Attempt], order: [Size]) -> List<Finding> {
   claim every k in 0..order.size {
     if follows_permanent_error(log, order, k) {
       result.any(found => found.at == order[k] and found.problem is :after_permanent_error(_))
@@ -12,7 +53,10 @@ pub fn after_permanent_errors(log: [Attempt], order: [Size]) -> List<Finding> {
 
   claim every found in result {
     any k in 0..order.size {
-      found.at == order[k] and follows_permanent_error(log, order, k)
+      found.at == order[k] and any j in 0..k {
+        found.problem == :after_permanent_error(log[order[j]].id)
+          and is_refused(log[order[j]], log[order[k]])
+      }
     }
   }
 
@@ -42,7 +86,7 @@ pub fn after_permanent_errors(log: [Attempt], order: [Size]) -> List<Finding> {
 
 // An operation is unsafe if any of its attempts is, since an idempotency key only protects those
 // that carry it.
-pub fn unsafe_repeats(log: [Attempt], order: [Size]) -> List<Finding> {
+fn unsafe_repeats(log: [Attempt], order: [Size]) -> List<Finding> {
   claim every k in 0..order.size {
     if is_unsafe(log, order) and may_already_be_done(log, order, k) {
       result.any(found => found.at == order[k] and found.problem is :unsafe_repeat(_))
@@ -50,8 +94,11 @@ pub fn unsafe_repeats(log: [Attempt], order: [Size]) -> List<Finding> {
   }
 
   claim every found in result {
-    is_unsafe(log, order)
-      and any k in 0..order.size { found.at == order[k] and may_already_be_done(log, order, k) }
+    is_unsafe(log, order) and any k in 0..order.size {
+      found.at == order[k] and any j in 0..k {
+        found.problem == :unsafe_repeat(log[order[j]].id) and is_risky(log[order[j]], log[order[k]])
+      }
+    }
   }
 
   var findings = List<Finding>()
@@ -79,9 +126,11 @@ pub fn unsafe_repeats(log: [Attempt], order: [Size]) -> List<Finding> {
 }
 
 spec fn follows_permanent_error(log: [Attempt], order: [Size], k: Int) -> Bool {
-  any j in 0..k {
-    log[order[j]].outcome is :permanent and log[order[j]].end <= log[order[k]].start
-  }
+  any j in 0..k { is_refused(log[order[j]], log[order[k]]) }
+}
+
+spec fn is_refused(earlier: Attempt, later: Attempt) -> Bool {
+  earlier.outcome is :permanent and earlier.end <= later.start
 }
 
 spec fn is_unsafe(log: [Attempt], order: [Size]) -> Bool {
@@ -90,8 +139,9 @@ spec fn is_unsafe(log: [Attempt], order: [Size]) -> Bool {
 
 // A repeat is only harmless if each attempt before it was already known to have done nothing.
 spec fn may_already_be_done(log: [Attempt], order: [Size], k: Int) -> Bool {
-  any j in 0..k {
-    not (log[order[j]].outcome is :transient | :permanent
-      and log[order[j]].end <= log[order[k]].start)
-  }
+  any j in 0..k { is_risky(log[order[j]], log[order[k]]) }
+}
+
+spec fn is_risky(earlier: Attempt, later: Attempt) -> Bool {
+  not (earlier.outcome is :transient | :permanent and earlier.end <= later.start)
 }

@@ -41,6 +41,14 @@ Violation is Shown {
 pub data Finding { at: Size, problem: Problem }
 
 pub fn in_log_order(log: [Attempt], take findings: List<Finding>) -> List<Violation> {
+  claim every finding in old findings {
+    any violation in result { reports(log, finding, violation) }
+  }
+
+  claim every violation in result {
+    any finding in old findings { reports(log, finding, violation) }
+  }
+
   findings.sort_by_int(finding => finding.at)
   findings.map(finding => {
     attempt = log[finding.at]
@@ -51,4 +59,49 @@ pub fn in_log_order(log: [Attempt], take findings: List<Finding>) -> List<Violat
       problem: finding.problem,
     }
   })
+}
+
+pub spec fn reports(log: [Attempt], finding: Finding, violation: Violation) -> Bool {
+  finding.at < log.size
+    and is_about(violation, log[finding.at])
+    and violation.problem == finding.problem
+}
+
+pub spec fn is_about(violation: Violation, attempt: Attempt) -> Bool {
+  violation.attempt == attempt.id
+    and violation.layer == attempt.layer
+    and violation.client == attempt.client
+}
+
+pub spec type Kind =
+  | limit
+  | short_wait
+  | long_wait
+  | deadline
+  | hint
+  | caller
+  | refusal
+  | unsafe_repeat
+
+pub spec fn kind_of(problem: Problem) -> Kind {
+  match problem {
+    :too_many_attempts(_, _) => :limit
+    :wait_too_short(_, _) => :short_wait
+    :wait_too_long(_, _) => :long_wait
+    :past_deadline(_) => :deadline
+    :ignored_hint(_, _) => :hint
+    :outlived_caller(_, _) => :caller
+    :after_permanent_error(_) => :refusal
+    :unsafe_repeat(_) => :unsafe_repeat
+  }
+}
+
+pub spec fn is_found(findings: [Finding], at: Int, kind: Kind) -> Bool {
+  any finding in findings { finding.at == at and kind_of(finding.problem) == kind }
+}
+
+pub spec fn is_flagged(violations: [Violation], attempt: Attempt, kind: Kind) -> Bool {
+  any violation in violations {
+    is_about(violation, attempt) and kind_of(violation.problem) == kind
+  }
 }

@@ -150,3 +150,10 @@ proof fn calls_go_by_links(log: [Attempt], link_a: Link, link_b: Link, a: Int, b
   unfold parent_of(log, a)
   unfold parent_of(log, b)
 }
+
+// In a list that's in order, the attempts that precede one are those before it.
+pub proof fn earlier_is_before(log: [Attempt], order: [Size], k: Int, earlier: Int) {
+  require is_in_order(log, order), 0 <= k < order.size
+  claim (any j in 0..k { order[j] == earlier })
+    == ((any at in order { at == earlier }) and precedes(log, earlier, order[k]))
+}

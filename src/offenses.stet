@@ -1,0 +1,25 @@
+// What the log has to show for each problem to be true. Only claims use these, and they share no
+// code with the audit. Times are exact numbers of microseconds.
+import ./attempts { Attempt }
+import ./terms { precedes, same_operation }
+
+// It's an earlier attempt at the same operation, and had ended by the time that `at` started.
+pub spec fn was_answered(log: [Attempt], at: Int, earlier: Int) -> Bool {
+  precedes(log, earlier, at)
+    and same_operation(log, at, earlier)
+    and log[earlier].end <= log[at].start
+}
+
+pub spec fn retries_refusal(log: [Attempt], at: Int, earlier: Int) -> Bool {
+  was_answered(log, at, earlier) and log[earlier].outcome is :permanent
+}
+
+// A repeat is only harmless if the earlier attempt was already known to have done nothing.
+pub spec fn repeats_unsafely(log: [Attempt], at: Int, earlier: Int) -> Bool {
+  precedes(log, earlier, at)
+    and same_operation(log, at, earlier)
+    and not (log[earlier].outcome is :transient | :permanent and log[earlier].end <= log[at].start)
+    and any other in 0..log.size {
+      same_operation(log, at, other) and not log[other].is_safe_to_repeat
+    }
+}
