@@ -23,3 +23,24 @@ pub spec fn repeats_unsafely(log: [Attempt], at: Int, earlier: Int) -> Bool {
       same_operation(log, at, other) and not log[other].is_safe_to_repeat
     }
 }
+
+// The server had asked for a pause in its answer to `earlier`.
+pub spec fn has_hint(log: [Attempt], at: Int, earlier: Int) -> Bool {
+  was_answered(log, at, earlier) and log[earlier].retry_after is not none
+}
+
+pub spec fn pause_end(attempt: Attempt) -> Int {
+  attempt.end.micros() + if attempt.retry_after is some(asked) { asked.micros() } else { 0 }
+}
+
+pub spec fn ignores_hint(
+  log: [Attempt],
+  at: Int,
+  earlier: Int,
+  early: Duration,
+  tolerance: Duration,
+) -> Bool {
+  has_hint(log, at, earlier)
+    and early.micros() == pause_end(log[earlier]) - log[at].start.micros()
+    and early > tolerance
+}
