@@ -1,6 +1,6 @@
 // Follows each attempt's chain of parents to its end. Attempts are just positions in the log here.
 import ./attempts { Attempt }
-import ./terms { parent_of, top_of, top_within }
+import ./terms { is_ancestor, is_ancestor_within, parent_of, top_of, top_within }
 
 part proofs/ancestry
 

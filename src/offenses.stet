@@ -1,7 +1,7 @@
 // What the log has to show for each problem to be true. Only claims use these, and they share no
 // code with the audit. Times are exact numbers of microseconds.
 import ./attempts { Attempt }
-import ./terms { precedes, same_operation }
+import ./terms { is_ancestor, precedes, same_operation }
 
 // It's an earlier attempt at the same operation, and had ended by the time that `at` started.
 pub spec fn was_answered(log: [Attempt], at: Int, earlier: Int) -> Bool {
@@ -43,4 +43,20 @@ pub spec fn ignores_hint(
   has_hint(log, at, earlier)
     and early.micros() == pause_end(log[earlier]) - log[at].start.micros()
     and early > tolerance
+}
+
+pub spec fn gave_up_above(log: [Attempt], at: Int, caller: Int) -> Bool {
+  is_ancestor(log, caller, at) and log[caller].outcome is not :success
+}
+
+pub spec fn outlives(
+  log: [Attempt],
+  at: Int,
+  caller: Int,
+  overrun: Duration,
+  tolerance: Duration,
+) -> Bool {
+  gave_up_above(log, at, caller)
+    and overrun.micros() == log[at].end.micros() - log[caller].end.micros()
+    and overrun > tolerance
 }

@@ -106,10 +106,7 @@ fn gather(
         }
     }
 
-    prove if links[at] is :parent(up) and ancestries[at] is :ends(_, _) {
-      order.has(up) and depth_of(ancestries[up]) < depth_of(ancestries[at]) and is_done[up]
-    }
-
+    proof ancestry.parent_comes_first(log, links, ancestries, order, k)
     caller = ancestry.parent_in_chain(links[at], ancestries[at]).map(up => operation_of[up])
     scope = scope_of(log[at], caller)
     index = by_name.get_or_insert((scope, layers[at], log[at].operation[..]), operations.size)

@@ -77,3 +77,21 @@ pub spec fn same_work(log: [Attempt], a: Int, b: Int) -> Bool {
     and log[a].layer == log[b].layer
     and log[a].operation == log[b].operation
 }
+
+// It's the attempt's parent, or its parent's parent, and so on, in a chain that doesn't loop.
+pub spec fn is_ancestor(log: [Attempt], above: Int, at: Int) -> Bool {
+  opaque
+
+  claim if result { 0 <= above < log.size and 0 <= at < log.size }
+
+  top_of(log, at) is not none and is_ancestor_within(log, above, at, log.size)
+}
+
+pub spec fn is_ancestor_within(log: [Attempt], above: Int, at: Int, links: Int) -> Bool {
+  decreases links
+  claim if result { 0 <= above < log.size and 0 <= at < log.size }
+
+  links > 0
+    and parent_of(log, at) is some(up)
+    and (up == above or is_ancestor_within(log, above, up, links - 1))
+}

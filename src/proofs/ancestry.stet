@@ -49,3 +49,50 @@ spec fn chain_to(log: [Attempt], links: [Link], found: [Ancestry], at: Int, dept
 
   if links[at] is :parent(up) { chain_to(log, links, found, up, depth - 1) + [at] } else { [at] }
 }
+
+// An attempt's ancestors are its parent and that parent's ancestors.
+pub proof fn ancestors_step(log: [Attempt], links: [Link], found: [Ancestry], above: Int, at: Int) {
+  require is_traced(log, links, found), 0 <= at < log.size
+  claim is_ancestor(log, above, at)
+    == (links[at] is :parent(up)
+      and found[at] is :ends(_, _)
+      and (up == above or is_ancestor(log, above, up)))
+
+  unfold is_ancestor(log, above, at)
+  if links[at] is :parent(up) and found[at] is :ends(_, _) {
+    unfold is_ancestor(log, above, up)
+    depth_is_enough(log, links, found, above, up, log.size - 1)
+  }
+}
+
+proof fn depth_is_enough(
+  log: [Attempt],
+  links: [Link],
+  found: [Ancestry],
+  above: Int,
+  at: Int,
+  most: Int,
+) {
+  require is_traced(log, links, found), 0 <= at < log.size
+  require found[at] is :ends(_, depth) and depth <= most
+  decreases most
+  claim is_ancestor_within(log, above, at, most) == is_ancestor_within(log, above, at, most + 1)
+
+  if links[at] is :parent(up) { depth_is_enough(log, links, found, above, up, most - 1) }
+}
+
+// When an attempt is reached in that order, its parent already has been.
+pub proof fn parent_comes_first(
+  log: [Attempt],
+  links: [Link],
+  found: [Ancestry],
+  order: [Size],
+  k: Int,
+) {
+  require is_traced(log, links, found), is_parents_first(found, order), 0 <= k < order.size
+  claim if links[order[k]] is :parent(up) and found[order[k]] is :ends(_, _) {
+    any j in 0..k { order[j] == up }
+  }
+
+  prove if links[order[k]] is :parent(up) { order.has(up) }
+}
