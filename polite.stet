@@ -15,6 +15,7 @@ import ./src/offenses { repeats_unsafely, retries_refusal }
 import ./src/operations
 import ./src/pacing
 import ./src/policies
+import ./src/ranges
 import ./src/reading
 import ./src/repeats
 import ./src/violations { is_flagged }
@@ -149,8 +150,16 @@ fn check_operations(
 // Returns the waits that a policy allows before a retry. Retry 1 is a call's second attempt.
 pub fn wait_range(policy: Policy, retry: Int) -> WaitRange {
   require retry >= 1
+  claim waits.is_range_of(policy, retry, result)
+  claim every wait: Duration {
+    if ranges.is_in_range(policy, retry, wait) { result.shortest <= wait <= result.longest }
+  } by {
+    if ranges.is_in_range(policy, retry, wait) { ranges.rounding_is_outward(policy, retry, wait) }
+  }
 
-  waits.Schedule(policy).before_retry(retry)
+  schedule = waits.Schedule(policy)
+  proof waits.covers_retry(policy, schedule, retry)
+  schedule.before_retry(retry)
 }
 
 // Returns the most attempts at one operation that can reach the last of a chain of layers, each of
