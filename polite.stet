@@ -124,6 +124,7 @@ fn check_operations(
   tolerance: Span,
 ) -> List<violations.Finding> {
   proved require operations.is_grouped(log, grouped)
+  proved require every operation in grouped { operation.layer < declared.size }
   claim every at in 0..log.size { repeats.has_repeats_found(log, result, at) }
 
   schedules = declared.map(policy => waits.Schedule(policy))

@@ -1,7 +1,114 @@
 // What the log has to show for each problem to be true. Only claims use these, and they share no
 // code with the audit. Times are exact numbers of microseconds.
 import ./attempts { Attempt }
-import ./terms { is_ancestor, precedes, same_operation }
+import ./policies { Policy }
+import ./ranges { longest_micros, longest_wait, shortest_wait }
+import ./terms { is_ancestor, is_first, is_previous, precedes, retry_of, same_operation }
+import ./violations { Kind, Problem }
+import ./waits { WaitRange }
+
+// The policy is that of the attempt's layer.
+pub spec fn is_guilty(
+  log: [Attempt],
+  policy: Policy,
+  tolerance: Duration,
+  at: Int,
+  kind: Kind,
+) -> Bool {
+  retry = retry_of(log, at)
+  slack = tolerance.micros()
+  0 <= at < log.size and match kind {
+    :limit => policy.max_attempts is some(limit) and retry + 1 > limit
+    :short_wait => any previous in 0..log.size {
+      is_previous(log, at, previous)
+        and wait_between(log[previous], log[at]) < shortest_wait(policy, retry) - slack
+    }
+    :long_wait => any previous in 0..log.size {
+      is_previous(log, at, previous)
+        and wait_between(log[previous], log[at])
+          > longest_wait(policy, retry) + held_for(log, at, log[previous].end, log.size) + slack
+    }
+    :deadline => policy.deadline is some(deadline) and any first in 0..log.size {
+      is_first(log, at, first)
+        and log[at].end.micros() - log[first].start.micros() > deadline.micros() + slack
+    }
+    :hint => any earlier in 0..log.size {
+      has_hint(log, at, earlier) and pause_end(log[earlier]) - log[at].start.micros() > slack
+    }
+    :caller => any caller in 0..log.size {
+      gave_up_above(log, at, caller) and log[at].end.micros() - log[caller].end.micros() > slack
+    }
+    :refusal => any earlier in 0..log.size { retries_refusal(log, at, earlier) }
+    :unsafe_repeat => any earlier in 0..log.size { repeats_unsafely(log, at, earlier) }
+  }
+}
+
+// Each number in the problem is right, and the other attempt that it names did what it says.
+pub spec fn is_accurate(log: [Attempt], policy: Policy, at: Int, problem: Problem) -> Bool {
+  0 <= at < log.size and match problem {
+    :too_many_attempts(number, limit) =>
+      number == retry_of(log, at) + 1 and policy.max_attempts == limit
+    :wait_too_short(waited, allowed)
+      | :wait_too_long(waited, allowed) => any previous in 0..log.size {
+        is_previous(log, at, previous)
+          and waited.micros() == wait_between(log[previous], log[at])
+          and is_allowed(
+            policy,
+            retry_of(log, at),
+            held_for(log, at, log[previous].end, log.size),
+            allowed,
+          )
+      }
+    :past_deadline(overrun) => policy.deadline is some(deadline) and any first in 0..log.size {
+      is_first(log, at, first)
+        and overrun.micros() == log[at].end.micros() - log[first].start.micros() - deadline.micros()
+    }
+    :ignored_hint(id, early) => any earlier in 0..log.size {
+      id == log[earlier].id and ignores_hint(log, at, earlier, early, 0s)
+    }
+    :outlived_caller(id, overrun) => any caller in 0..log.size {
+      id == log[caller].id and outlives(log, at, caller, overrun, 0s)
+    }
+    :after_permanent_error(id) => any earlier in 0..log.size {
+      id == log[earlier].id and retries_refusal(log, at, earlier)
+    }
+    :unsafe_repeat(id) => any earlier in 0..log.size {
+      id == log[earlier].id and repeats_unsafely(log, at, earlier)
+    }
+  }
+}
+
+pub spec fn wait_between(previous: Attempt, next: Attempt) -> Int {
+  next.start.micros() - previous.end.micros()
+}
+
+pub spec fn is_allowed(policy: Policy, retry: Int, held: Int, range: WaitRange) -> Bool {
+  range.shortest.micros() == shortest_wait(policy, retry)
+    and range.longest.micros() == min(longest_wait(policy, retry) + held, longest_micros)
+}
+
+// How long after `since` an attempt is held back by its hints, of those in the log's first `count`
+// attempts.
+pub spec fn held_for(log: [Attempt], at: Int, since: Moment, count: Int) -> Int {
+  opaque
+
+  decreases count
+  claim result >= 0 and every earlier in 0..count {
+    if has_hint(log, at, earlier) { pause_end(log[earlier]) - since.micros() <= result }
+  }
+
+  claim result == 0 or any earlier in 0..count {
+    has_hint(log, at, earlier) and pause_end(log[earlier]) - since.micros() == result
+  }
+
+  if count <= 0 { return 0 }
+  rest = held_for(log, at, since, count - 1)
+  if has_hint(log, at, count - 1) {
+    max(rest, pause_end(log[count - 1]) - since.micros())
+  } else {
+    rest
+  }
+}
 
 // It's an earlier attempt at the same operation, and had ended by the time that `at` started.
 pub spec fn was_answered(log: [Attempt], at: Int, earlier: Int) -> Bool {

@@ -5,7 +5,7 @@
 import ./ancestry { Ancestry, Link, depth_of, is_parents_first, is_traced }
 import ./attempts { Attempt }
 import ./input { numbers_layers }
-import ./terms { parent_of, precedes, same_call, same_operation, same_operation_within }
+import ./terms { parent_of, precedes, retry_of, same_call, same_operation, same_operation_within }
 
 part proofs/operations
 

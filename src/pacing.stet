@@ -1,8 +1,11 @@
 // Checks one call against its policy: how many attempts it made, its waits and its deadline.
 import ./attempts { Attempt }
-import ./hints { Hint }
+import ./hints as hinting { Hint }
+import ./offenses { held_for, is_accurate, is_allowed, is_guilty, wait_between }
+import ./operations { is_in_order, is_whole_call }
 import ./policies { Policy, Span }
-import ./violations { Finding, Problem }
+import ./terms { is_first, is_previous, retry_of }
+import ./violations { Finding, Kind, Problem, is_found, kind_of }
 import ./waits { Schedule, WaitRange }
 
 pub fn check_call(
@@ -13,20 +16,54 @@ pub fn check_call(
   schedule: Schedule,
   tolerance: Span,
 ) -> List<Finding> {
+  proved require is_whole_call(log, call), is_in_order(log, call)
+  proved require hinting.are_strongest(log, hints), waits.is_schedule_of(policy, schedule)
+  claim every at in call { has_pacing_found(log, policy, tolerance, result, at) }
+  claim every found in result {
+    call.has(found.at) and is_fair(log, policy, tolerance, found)
+  }
+
+  prove every k in 0..call.size { retry_of(log, call[k]) == k } by {
+    operations.position_is_retry(log, call, k)
+  }
+
   var findings = List<Finding>()
   for retry, at in call {
+    invariant every k in 0..retry { has_pacing_found(log, policy, tolerance, findings, call[k]) }
+    invariant every found in findings {
+      call.has(found.at) and is_fair(log, policy, tolerance, found)
+    }
+
+    prove every other in 0..log.size {
+      is_first(log, at, other) == (other == call[0])
+        and is_previous(log, at, other) == (retry >= 1 and other == call[retry - 1])
+    } by {
+      prove call.has(other) == terms.same_call(log, at, other)
+    }
+
     if limit_problem(policy, retry + 1) is some(problem) { findings.push(Finding { at, problem }) }
     if retry >= 1 {
       waited = log[at].start - log[call[retry - 1]].end
       allowed = stretched(schedule.before_retry(retry), waited, hints[at])
+      proof waits.covers_retry(policy, schedule, retry)
+      prove is_allowed(
+        policy,
+        retry,
+        held_for(log, at, log[call[retry - 1]].end, log.size),
+        allowed,
+      )
       if wait_problem(waited, allowed, tolerance) is some(problem) {
+        prove is_fair(log, policy, tolerance, Finding { at, problem })
         findings.push(Finding { at, problem })
       }
     }
 
     if deadline_problem(policy, log[at].end - log[call[0]].start, tolerance) is some(problem) {
+      prove is_fair(log, policy, tolerance, Finding { at, problem })
       findings.push(Finding { at, problem })
     }
+
+    prove has_pacing_found(log, policy, tolerance, findings, at)
   }
 
   findings
@@ -62,4 +99,24 @@ fn wait_problem(waited: Duration, allowed: WaitRange, tolerance: Span) -> Proble
 fn deadline_problem(policy: Policy, elapsed: Duration, tolerance: Span) -> Problem? {
   overrun = elapsed - try policy.deadline
   if overrun > tolerance { :past_deadline(overrun) } else { none }
+}
+
+pub spec fn has_pacing_found(
+  log: [Attempt],
+  policy: Policy,
+  tolerance: Span,
+  findings: [Finding],
+  at: Int,
+) -> Bool {
+  every kind: Kind {
+    if kind is :limit | :short_wait | :long_wait | :deadline
+        and is_guilty(log, policy, tolerance, at, kind) {
+      is_found(findings, at, kind)
+    }
+  }
+}
+
+pub spec fn is_fair(log: [Attempt], policy: Policy, tolerance: Span, found: Finding) -> Bool {
+  is_guilty(log, policy, tolerance, found.at, kind_of(found.problem))
+    and is_accurate(log, policy, found.at, found.problem)
 }

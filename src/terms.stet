@@ -50,6 +50,23 @@ pub spec fn same_call(log: [Attempt], a: Int, b: Int) -> Bool {
     and (log[a].parent is not none or log[a].client == log[b].client)
 }
 
+// How many of its call's attempts precede it. That's 0 for the first, and 1 for the first retry.
+pub spec fn retry_of(log: [Attempt], at: Int) -> Int {
+  opaque
+
+  claim result >= 0
+
+  range_list(0, log.size).count(other => same_call(log, at, other) and precedes(log, other, at))
+}
+
+pub spec fn is_previous(log: [Attempt], at: Int, previous: Int) -> Bool {
+  same_call(log, at, previous) and retry_of(log, previous) == retry_of(log, at) - 1
+}
+
+pub spec fn is_first(log: [Attempt], at: Int, first: Int) -> Bool {
+  same_call(log, at, first) and retry_of(log, first) == 0
+}
+
 // The same call, or else the same work for two attempts at one operation, whose parents don't loop.
 pub spec fn same_operation(log: [Attempt], a: Int, b: Int) -> Bool {
   opaque

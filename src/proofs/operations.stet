@@ -157,3 +157,38 @@ pub proof fn earlier_is_before(log: [Attempt], order: [Size], k: Int, earlier: I
   claim (any j in 0..k { order[j] == earlier })
     == ((any at in order { at == earlier }) and precedes(log, earlier, order[k]))
 }
+
+pub proof fn position_is_retry(log: [Attempt], call: [Size], k: Int) {
+  require is_whole_call(log, call), is_in_order(log, call), 0 <= k < call.size
+  decreases k
+  claim retry_of(log, call[k]) == k
+
+  unfold retry_of(log, call[k])
+  everyone = range_list(0, log.size)
+  prove every other in 0..log.size {
+    (same_call(log, call[k], other) and precedes(log, other, call[k]))
+      == any j in 0..k { call[j] == other }
+  } by {
+    earlier_is_before(log, call, k, other)
+  }
+
+  if k == 0 {
+    count_range(everyone, other => same_call(log, call[k], other) and precedes(log, other, call[k]))
+  } else {
+    position_is_retry(log, call, k - 1)
+    unfold retry_of(log, call[k - 1])
+    prove every other in 0..log.size {
+      (same_call(log, call[k - 1], other) and precedes(log, other, call[k - 1]))
+        == any j in 0..k - 1 { call[j] == other }
+    } by {
+      earlier_is_before(log, call, k - 1, other)
+    }
+
+    count_differs_at(
+      everyone,
+      call[k - 1],
+      other => same_call(log, call[k], other) and precedes(log, other, call[k]),
+      other => same_call(log, call[k - 1], other) and precedes(log, other, call[k - 1]),
+    )
+  }
+}
