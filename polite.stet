@@ -11,16 +11,19 @@ import ./src/hints
 import ./src/input
 import ./src/lockstep
 import ./src/multiplication
-import ./src/offenses { repeats_unsafely, retries_refusal }
+import ./src/offenses { is_accurate, is_fair, is_guilty, repeats_unsafely, retries_refusal }
 import ./src/operations
 import ./src/pacing
 import ./src/policies
 import ./src/ranges
 import ./src/reading
 import ./src/repeats
-import ./src/violations { is_flagged }
+import ./src/terms { is_previous, policy_of, retry_of }
+import ./src/violations { Finding, Kind, is_about, is_flagged, is_found }
 import ./src/waits
 import ./src/worst_cases
+
+part src/proofs/audit
 
 pub type Attempt = attempts.Attempt
 pub type Outcome = attempts.Outcome
@@ -70,6 +73,20 @@ pub fn audit(log: [Attempt], declared: [Policy], options: Options = Options {}) 
       and input.has_one_policy_each(log, declared)
       and every attempt in log { attempt.start <= attempt.end })
 
+  // Rule 1. A wait inside the policy's random range is never too short or too long.
+  claim if succeeds {
+    every at, attempt in log {
+      every previous in 0..log.size {
+        if is_previous(log, at, previous)
+            and policy_of(declared, attempt) is some(policy)
+            and ranges.is_in_range(policy, retry_of(log, at), attempt.start - log[previous].end) {
+          not is_flagged(result.violations, attempt, :short_wait)
+            and not is_flagged(result.violations, attempt, :long_wait)
+        }
+      }
+    }
+  }
+
   // Rule 2. Retrying after a permanent error is always flagged.
   claim if succeeds {
     every at, attempt in log {
@@ -99,6 +116,13 @@ pub fn audit(log: [Attempt], declared: [Policy], options: Options = Options {}) 
       }
   }
 
+  // Rule 5. An attempt is flagged for just what it did, and each violation's details are true.
+  claim if succeeds {
+    flags_exactly(log, declared, options.tolerance, result.violations)
+  }
+
+  claim if succeeds { are_accurate(log, declared, result.violations) }
+
   input.check_times(log)
   layers = input.find_layers(log, declared)
   links = input.link_parents(log)
@@ -106,10 +130,11 @@ pub fn audit(log: [Attempt], declared: [Policy], options: Options = Options {}) 
   proof ancestry.links_give_tops(log, links, ancestries)
   grouped = operations.group(log, layers, links, ancestries)
   attribution.Attribution { requests, orphans } = attribution.attribute(log, ancestries)
-  findings = check_operations(log, declared, grouped, options.tolerance)
-    + abandoned.outlived_callers(log, links, ancestries, options.tolerance)
+  prove every at, attempt in log { policy_of(declared, attempt) == declared[layers[at]] }
+  flagged = find_violations(log, declared, links, ancestries, grouped, options.tolerance)
+  proof fair_waits_are_accepted(log, declared, grouped, options.tolerance, flagged)
   Report {
-    violations: violations.in_log_order(log, findings),
+    violations: flagged,
     layers: multiplication.measure(grouped, declared),
     in_step: lockstep.find(log, grouped, declared, options.step_window, options.step_clients),
     requests,
@@ -117,34 +142,87 @@ pub fn audit(log: [Attempt], declared: [Policy], options: Options = Options {}) 
   }
 }
 
+fn find_violations(
+  log: [Attempt],
+  declared: [Policy],
+  links: [ancestry.Link],
+  ancestries: [ancestry.Ancestry],
+  grouped: [operations.Operation],
+  tolerance: Span,
+) -> List<Violation> {
+  proved require input.has_distinct_ids(log), ancestry.is_traced(log, links, ancestries)
+  proved require operations.is_grouped(log, grouped),
+    operations.has_policies(log, declared, grouped)
+  claim flags_exactly(log, declared, tolerance, result) and are_accurate(log, declared, result)
+
+  received = hints.find_all(log, grouped)
+  repeated = check_operations(log, declared, grouped, received, tolerance)
+  early = hints.ignored(log, received, tolerance)
+  late = abandoned.outlived_callers(log, links, ancestries, tolerance)
+  prove every attempt in log { policy_of(declared, attempt) is not none }
+  prove are_fair(log, declared, tolerance, early)
+  prove are_fair(log, declared, tolerance, late)
+  findings = repeated + early + late
+  prove are_fair(log, declared, tolerance, findings)
+  prove every at, attempt in log {
+    every kind: Kind {
+      if policy_of(declared, attempt) is some(policy)
+          and is_guilty(log, policy, tolerance, at, kind) {
+        is_found(findings, at, kind)
+      }
+    }
+  } by {
+    cases kind
+  }
+
+  spec unsorted = findings
+  flagged = violations.in_log_order(log, findings)
+  proof findings_are_reported(log, declared, tolerance, unsorted, flagged)
+  flagged
+}
+
 fn check_operations(
   log: [Attempt],
   declared: [Policy],
   grouped: [operations.Operation],
+  received: [hints.Hint?],
   tolerance: Span,
-) -> List<violations.Finding> {
-  proved require operations.is_grouped(log, grouped)
-  proved require every operation in grouped { operation.layer < declared.size }
+) -> List<Finding> {
+  proved require operations.is_grouped(log, grouped),
+    operations.has_policies(log, declared, grouped)
+  proved require hints.are_strongest(log, received)
   claim every at in 0..log.size { repeats.has_repeats_found(log, result, at) }
+  claim every at in 0..log.size { is_paced(log, declared, tolerance, result, at) }
+  claim are_fair(log, declared, tolerance, result)
 
   schedules = declared.map(policy => waits.Schedule(policy))
-  received = hints.find_all(log, grouped)
-  var findings = List<violations.Finding>()
+  var findings = List<Finding>()
   for index, operation in grouped {
+    invariant are_fair(log, declared, tolerance, findings)
     invariant every i in 0..index {
-      every at in grouped[i].attempts { repeats.has_repeats_found(log, findings, at) }
+      every at in grouped[i].attempts {
+        repeats.has_repeats_found(log, findings, at)
+          and is_paced(log, declared, tolerance, findings, at)
+      }
     }
 
+    spec before = findings
     findings.append(repeats.check_operation(log, operation.attempts))
 
     policy = declared[operation.layer]
     schedule = schedules[operation.layer]
-    for call in operation.calls {
+    for number, call in operation.calls {
+      invariant are_fair(log, declared, tolerance, findings)
+      invariant every found in before { findings.has(found) }
+      invariant every at in operation.attempts { repeats.has_repeats_found(log, findings, at) }
+      invariant every i in 0..number {
+        every at in operation.calls[i] { is_paced(log, declared, tolerance, findings, at) }
+      }
+
       findings.append(pacing.check_call(log, received, call, policy, schedule, tolerance))
     }
   }
 
-  findings.append(hints.ignored(log, received, tolerance))
   findings
 }
 
@@ -179,3 +257,26 @@ pub fn parse_log(text: Str) -> List<Attempt> fails BadLine { reading.parse_log(t
 
 // Reads a JSON array of policies.
 pub fn parse_policies(text: Str) -> List<Policy> fails json.Error { reading.parse_policies(text) }
+
+spec fn flags_exactly(
+  log: [Attempt],
+  declared: [Policy],
+  tolerance: Span,
+  flagged: [Violation],
+) -> Bool {
+  every at, attempt in log {
+    policy_of(declared, attempt) is some(policy) and every kind: Kind {
+      is_flagged(flagged, attempt, kind) == is_guilty(log, policy, tolerance, at, kind)
+    }
+  }
+}
+
+spec fn are_accurate(log: [Attempt], declared: [Policy], flagged: [Violation]) -> Bool {
+  every violation in flagged {
+    any at, attempt in log {
+      is_about(violation, attempt)
+        and policy_of(declared, attempt) is some(policy)
+        and is_accurate(log, policy, at, violation.problem)
+    }
+  }
+}

@@ -4,7 +4,7 @@ import ./attempts { Attempt }
 import ./policies { Policy }
 import ./ranges { longest_micros, longest_wait, shortest_wait }
 import ./terms { is_ancestor, is_first, is_previous, precedes, retry_of, same_operation }
-import ./violations { Kind, Problem }
+import ./violations { Finding, Kind, Problem, kind_of }
 import ./waits { WaitRange }
 
 // The policy is that of the attempt's layer.
@@ -41,6 +41,11 @@ pub spec fn is_guilty(
     :refusal => any earlier in 0..log.size { retries_refusal(log, at, earlier) }
     :unsafe_repeat => any earlier in 0..log.size { repeats_unsafely(log, at, earlier) }
   }
+}
+
+pub spec fn is_fair(log: [Attempt], policy: Policy, tolerance: Duration, found: Finding) -> Bool {
+  is_guilty(log, policy, tolerance, found.at, kind_of(found.problem))
+    and is_accurate(log, policy, found.at, found.problem)
 }
 
 // Each number in the problem is right, and the other attempt that it names did what it says.

@@ -5,7 +5,10 @@
 import ./ancestry { Ancestry, Link, depth_of, is_parents_first, is_traced }
 import ./attempts { Attempt }
 import ./input { numbers_layers }
-import ./terms { parent_of, precedes, retry_of, same_call, same_operation, same_operation_within }
+import ./policies { Policy }
+import ./terms {
+  parent_of, policy_of, precedes, retry_of, same_call, same_operation, same_operation_within,
+}
 
 part proofs/operations
 
@@ -225,4 +228,12 @@ pub spec fn is_split(log: [Attempt], attempts: [Size], calls: [List<Size>]) -> B
     and every k in 0..calls.size {
       every j in 0..k { not same_call(log, calls[j][0], calls[k][0]) }
     }
+}
+
+pub spec fn has_policies(log: [Attempt], declared: [Policy], grouped: [Operation]) -> Bool {
+  every operation in grouped {
+    operation.layer < declared.size and every at in operation.attempts {
+      at < log.size and policy_of(declared, log[at]) == declared[operation.layer]
+    }
+  }
 }

@@ -1,11 +1,11 @@
 // Checks one call against its policy: how many attempts it made, its waits and its deadline.
 import ./attempts { Attempt }
 import ./hints as hinting { Hint }
-import ./offenses { held_for, is_accurate, is_allowed, is_guilty, wait_between }
+import ./offenses { held_for, is_allowed, is_fair, is_guilty, wait_between }
 import ./operations { is_in_order, is_whole_call }
 import ./policies { Policy, Span }
 import ./terms { is_first, is_previous, retry_of }
-import ./violations { Finding, Kind, Problem, is_found, kind_of }
+import ./violations { Finding, Kind, Problem, is_found }
 import ./waits { Schedule, WaitRange }
 
 pub fn check_call(
@@ -114,9 +114,4 @@ pub spec fn has_pacing_found(
       is_found(findings, at, kind)
     }
   }
-}
-
-pub spec fn is_fair(log: [Attempt], policy: Policy, tolerance: Span, found: Finding) -> Bool {
-  is_guilty(log, policy, tolerance, found.at, kind_of(found.problem))
-    and is_accurate(log, policy, found.at, found.problem)
 }

@@ -8,7 +8,9 @@ import ./violations { Finding, Problem, is_found }
 pub fn check_operation(log: [Attempt], order: [Size]) -> List<Finding> {
   proved require is_whole_operation(log, order), is_in_order(log, order)
   claim every at in order { has_repeats_found(log, result, at) }
-  claim every found in result { is_true_repeat(log, found.at, found.problem) }
+  claim every found in result {
+    order.has(found.at) and is_true_repeat(log, found.at, found.problem)
+  }
 
   refusals = after_permanent_errors(log, order)
   repeats = unsafe_repeats(log, order)

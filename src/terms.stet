@@ -1,6 +1,11 @@
 // The terms that the rules use, defined from the log alone. Only claims use them, and they share no
 // code with the audit. An attempt is a position in the log.
 import ./attempts { Attempt }
+import ./policies { Policy }
+
+pub spec fn policy_of(declared: [Policy], attempt: Attempt) -> Policy? {
+  declared.first_where(policy => policy.layer == attempt.layer)
+}
 
 // This is none for an original request, and if the parent isn't in the log.
 pub spec fn parent_of(log: [Attempt], at: Int) -> Int? {

@@ -192,3 +192,23 @@ pub proof fn position_is_retry(log: [Attempt], call: [Size], k: Int) {
     )
   }
 }
+
+pub proof fn has_one_previous(log: [Attempt], grouped: [Operation], at: Int, previous: Int) {
+  require is_grouped(log, grouped), terms.is_previous(log, at, previous)
+  claim every other in 0..log.size {
+    if terms.is_previous(log, at, other) { other == previous }
+  }
+
+  prove grouped.any(operation => operation.attempts.has(at))
+
+  if grouped.first_where(operation => operation.attempts.has(at)) is some(operation) {
+    prove operation.calls.any(call => call.has(at))
+    if operation.calls.first_where(call => call.has(at)) is some(call) {
+      prove every k in 0..call.size { retry_of(log, call[k]) == k } by {
+        position_is_retry(log, call, k)
+      }
+
+      prove every other in 0..log.size { call.has(other) == same_call(log, at, other) }
+    }
+  }
+}
