@@ -1,5 +1,6 @@
 // Works out the most attempts that policies permit.
-import ./policies { Policy }
+import ./policies { Policy, Span }
+import ./ranges { shortest_wait }
 import ./waits { Schedule }
 
 // A bound is astronomical if it has a limit that doesn't fit in an Int.
@@ -48,20 +49,105 @@ pub fn product(above: Bound, below: Bound) -> Bound {
 // The most attempts that one call can make. That's fewer than `max_attempts` if even the shortest
 // waits don't leave room for them all before the deadline.
 pub fn of_call(policy: Policy) -> Bound {
+  claim result is :unlimited or result is :at_most(most) and most >= 1
+  claim every attempts: Int {
+    if attempts >= 1 { allows(result, attempts) == permits(policy, attempts) }
+  }
+
   by_count = policy.max_attempts
-  by_time = policy.deadline.map(deadline => attempts_within(Schedule(policy), deadline)) else none
+  by_time = policy.deadline.map(deadline => attempts_within(policy, deadline)) else none
   if by_count is some(count) and by_time is some(fitting) { return :at_most(min(count, fitting)) }
   :at_most((by_count else by_time) else return :unlimited)
 }
 
 // Supposes that attempts take no time. Returns none if the waits needn't take any either.
-fn attempts_within(schedule: Schedule, deadline: Duration) -> Int? {
-  var time_left = deadline
+fn attempts_within(policy: Policy, deadline: Span) -> Int? {
+  claim if result is some(most) { most >= 1 }
+  claim every attempts: Int {
+    if attempts >= 1 {
+      (least_time(policy, attempts) <= deadline.micros()) == (attempts <= (result else attempts))
+    }
+  }
+
+  schedule = Schedule(policy)
+  var time_left: Duration = deadline
   for index, range in schedule.ranges {
+    invariant 0 <= time_left.micros() == deadline.micros() - least_time(policy, index + 1)
+
+    prove least_time(policy, index + 2) == least_time(policy, index + 1) + range.shortest.micros()
+    proof time_grows(policy, index + 1)
+    proof time_grows(policy, index + 2)
     if range.shortest > time_left { return index + 1 }
     time_left -= range.shortest
   }
 
   steady_wait = schedule.ranges[schedule.ranges.size - 1].shortest
+  proof time_grows(policy, schedule.ranges.size + 1)
+  prove every attempts: Int {
+    if attempts > schedule.ranges.size {
+      least_time(policy, attempts)
+        == least_time(policy, schedule.ranges.size + 1)
+          + (attempts - schedule.ranges.size - 1) * steady_wait.micros()
+    }
+  } by {
+    time_grows_steadily(policy, schedule, attempts)
+  }
+
   if steady_wait == 0s { none } else { schedule.ranges.size + 1 + time_left / steady_wait }
+}
+
+pub spec fn allows(bound: Bound, attempts: Int) -> Bool {
+  if bound is :at_most(most) { attempts <= most } else { true }
+}
+
+// A call can make this many attempts without breaking its policy.
+pub spec fn permits(policy: Policy, attempts: Int) -> Bool {
+  (if policy.max_attempts is some(limit) { attempts <= limit })
+    and if policy.deadline is some(deadline) { least_time(policy, attempts) <= deadline.micros() }
+}
+
+// The shortest waits between this many attempts, in microseconds.
+pub spec fn least_time(policy: Policy, attempts: Int) -> Int {
+  decreases attempts
+  claim result >= 0
+
+  if attempts <= 1 {
+    0
+  } else {
+    least_time(policy, attempts - 1) + shortest_wait(policy, attempts - 1)
+  }
+}
+
+proof fn time_grows(policy: Policy, attempts: Int) {
+  claim every other: Int {
+    if other <= attempts {
+      least_time(policy, other) <= least_time(policy, attempts)
+    } else {
+      least_time(policy, other) >= least_time(policy, attempts)
+    }
+  } by {
+    fewer_take_less(policy, min(other, attempts), max(other, attempts))
+  }
+}
+
+proof fn fewer_take_less(policy: Policy, fewer: Int, more: Int) {
+  require fewer <= more
+  decreases more - fewer
+  claim least_time(policy, fewer) <= least_time(policy, more)
+
+  if fewer < more { fewer_take_less(policy, fewer, more - 1) }
+}
+
+proof fn time_grows_steadily(policy: Policy, schedule: Schedule, attempts: Int) {
+  require waits.is_schedule_of(policy, schedule), attempts > schedule.ranges.size
+  decreases attempts
+  claim least_time(policy, attempts)
+    == least_time(policy, schedule.ranges.size + 1)
+      + (attempts - schedule.ranges.size - 1)
+        * schedule.ranges[schedule.ranges.size - 1].shortest.micros()
+
+  if attempts > schedule.ranges.size + 1 {
+    time_grows_steadily(policy, schedule, attempts - 1)
+    waits.covers_retry(policy, schedule, attempts - 1)
+  }
 }
