@@ -18,7 +18,7 @@ import ./src/policies
 import ./src/ranges
 import ./src/reading
 import ./src/repeats
-import ./src/terms { is_previous, policy_of, retry_of }
+import ./src/terms { has_request, is_previous, policy_of, retry_of, tries_of }
 import ./src/violations { Finding, Kind, is_about, is_flagged, is_found }
 import ./src/waits
 import ./src/worst_cases
@@ -123,6 +123,11 @@ pub fn audit(log: [Attempt], declared: [Policy], options: Options = Options {}) 
 
   claim if succeeds { are_accurate(log, declared, result.violations) }
 
+  // Rule 6. If nobody breaks a policy, no operation is tried more often than the worst case says.
+  claim if succeeds and options.tolerance == 0s and keeps_policies(log, result.violations) {
+    fits_worst_cases(log, result.layers)
+  }
+
   input.check_times(log)
   layers = input.find_layers(log, declared)
   links = input.link_parents(log)
@@ -133,9 +138,15 @@ pub fn audit(log: [Attempt], declared: [Policy], options: Options = Options {}) 
   prove every at, attempt in log { policy_of(declared, attempt) == declared[layers[at]] }
   flagged = find_violations(log, declared, links, ancestries, grouped, options.tolerance)
   proof fair_waits_are_accepted(log, declared, grouped, options.tolerance, flagged)
+  loads = multiplication.measure(grouped, declared)
+  proof if options.tolerance == 0s and keeps_policies(log, flagged) {
+    operations_are_permitted(log, declared, grouped, flagged)
+    loads_cover_attempts(log, declared, grouped, loads)
+  }
+
   Report {
     violations: flagged,
-    layers: multiplication.measure(grouped, declared),
+    layers: loads,
     in_step: lockstep.find(log, grouped, declared, options.step_window, options.step_clients),
     requests,
     orphans,
@@ -277,6 +288,25 @@ spec fn are_accurate(log: [Attempt], declared: [Policy], flagged: [Violation]) -
       is_about(violation, attempt)
         and policy_of(declared, attempt) is some(policy)
         and is_accurate(log, policy, at, violation.problem)
+    }
+  }
+}
+
+// Nobody went past a limit or a deadline, or waited too little.
+spec fn keeps_policies(log: [Attempt], flagged: [Violation]) -> Bool {
+  every attempt in log {
+    not is_flagged(flagged, attempt, :limit)
+      and not is_flagged(flagged, attempt, :deadline)
+      and not is_flagged(flagged, attempt, :short_wait)
+  }
+}
+
+spec fn fits_worst_cases(log: [Attempt], loads: [LayerLoad]) -> Bool {
+  every at, attempt in log {
+    if has_request(log, at) {
+      (any load in loads { load.layer == attempt.layer }) and every load in loads {
+        if load.layer == attempt.layer { worst_cases.allows(load.worst_case, tries_of(log, at)) }
+      }
     }
   }
 }

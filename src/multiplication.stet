@@ -1,7 +1,7 @@
 // Measures how retries multiplied at each layer, beside how far they could have.
 import ./operations { Operation }
 import ./policies { Policy }
-import ./worst_cases { Bound }
+import ./worst_cases { Bound, allows, permits }
 
 // Orphans are left out, since nobody knows how many layers of retries were above them.
 pub data LayerLoad {
@@ -22,17 +22,51 @@ pub fn LayerLoad.total_factor(self) -> F64 { F64(@attempts) / F64(@operations) }
 
 // Returns the layers that an original request reached, in the order of their policies.
 pub fn measure(grouped: [Operation], declared: [Policy]) -> List<LayerLoad> {
+  proved require every operation in grouped { operation.layer < declared.size }
+  proved require declared.all_distinct(policy => policy.layer)
+  claim every operation in grouped {
+    operation.is_orphan or any load in result { load.layer == declared[operation.layer].layer }
+  }
+
+  claim if are_permitted(grouped, declared) {
+    every load in result { covers(load, grouped, declared) }
+  }
+
   per_call = declared.map(worst_cases.of_call)
   var bounds = List<Bound>(), by_layer = List.filled(declared.size, List<Size>())
   for index, operation in grouped {
+    invariant bounds.size == index and by_layer.size == declared.size
+    invariant if are_permitted(grouped, declared) {
+      every i in 0..index { allows(bounds[i], grouped[i].attempts.size) }
+    }
+
+    invariant every i in 0..index { grouped[i].is_orphan or by_layer[grouped[i].layer].has(i) }
+
     above = if operation.caller is some(caller) { bounds[caller] } else { Bound.at_most(1) }
+    proof if are_permitted(grouped, declared) {
+      prove is_permitted(grouped, declared, index)
+      prove every call in operation.calls { allows(per_call[operation.layer], call.size) }
+      product_allows(above, per_call[operation.layer], operation.calls, operation.attempts.size)
+    }
+
     bounds.push(worst_cases.product(above, per_call[operation.layer]))
     if not operation.is_orphan { by_layer[operation.layer].push(index) }
   }
 
   var loads = List<LayerLoad>()
   for layer, indexes in by_layer {
+    invariant every operation in grouped {
+      operation.is_orphan
+        or operation.layer >= layer
+        or any load in loads { load.layer == declared[operation.layer].layer }
+    }
+
+    invariant if are_permitted(grouped, declared) {
+      every load in loads { covers(load, grouped, declared) }
+    }
+
     worst = indexes.max_by(index => bounds[index].rank()) else continue
+    prove every index in indexes { bounds[index].rank() <= bounds[worst].rank() }
     loads.push(LayerLoad {
       layer: declared[layer].layer,
       operations: indexes.size,
@@ -59,4 +93,42 @@ fn chain_to(grouped: [Operation], last: Size) -> List<Size> {
 
   layers.reverse()
   layers
+}
+
+// The load's worst case allows for each operation in its layer that isn't an orphan.
+pub spec fn covers(load: LayerLoad, grouped: [Operation], declared: [Policy]) -> Bool {
+  every operation in grouped {
+    if not operation.is_orphan
+        and declared.get(operation.layer) is some(policy)
+        and policy.layer == load.layer {
+      allows(load.worst_case, operation.attempts.size)
+    }
+  }
+}
+
+pub spec fn are_permitted(grouped: [Operation], declared: [Policy]) -> Bool {
+  every index in 0..grouped.size { is_permitted(grouped, declared, index) }
+}
+
+// It has at most one call for each attempt of its caller's, and its policy permits each of those.
+pub spec fn is_permitted(grouped: [Operation], declared: [Policy], index: Int) -> Bool {
+  operation = grouped.get(index) else return false
+  policy = declared.get(operation.layer) else return false
+  operation.attempts.size <= operation.calls.sum(call => call.size)
+    and (every call in operation.calls { call.size >= 1 and permits(policy, call.size) })
+    and if operation.caller is some(caller) {
+      caller < index and operation.calls.size <= grouped[caller].attempts.size
+    } else {
+      operation.calls.size <= 1
+    }
+}
+
+proof fn product_allows(above: Bound, below: Bound, calls: [List<Size>], attempts: Int) {
+  require allows(above, calls.size),
+    allows(below, 0),
+    every call in calls { allows(below, call.size) }
+  require attempts <= calls.sum(call => call.size)
+  claim if above is :at_most(a) and below is :at_most(b) { attempts <= a * b }
+
+  if below is :at_most(b) { prove calls.sum(call => call.size) <= calls.size * b }
 }

@@ -7,7 +7,8 @@ import ./attempts { Attempt }
 import ./input { numbers_layers }
 import ./policies { Policy }
 import ./terms {
-  parent_of, policy_of, precedes, retry_of, same_call, same_operation, same_operation_within,
+  has_request, tries_of, parent_of, policy_of, precedes, retry_of, same_call, same_operation,
+  same_operation_within,
 }
 
 part proofs/operations
@@ -33,7 +34,7 @@ pub fn group(
   ancestries: [Ancestry],
 ) -> List<Operation> {
   proved require is_traced(log, links, ancestries), numbers_layers(log, layers)
-  claim is_grouped(log, result)
+  claim is_grouped(log, result) and has_callers(log, result)
   claim every operation in result {
     every at in operation.attempts { operation.layer == layers[at] }
   }
@@ -50,10 +51,19 @@ pub fn group(
         and is_permutation(operations[i].attempts, gathered[i].attempts)
         and operations[i].layer == gathered[i].layer
         and operations[i].caller == gathered[i].caller
+        and operations[i].is_orphan == gathered[i].is_orphan
     }
 
     put_in_order(log, edit operation.attempts)
     operation.calls = calls_of(log, links, operation.attempts)
+  }
+
+  prove every i in 0..gathered.size {
+    every at in gathered[i].attempts { operations[i].attempts.has(at) }
+  }
+
+  prove every i in 0..gathered.size {
+    every at in operations[i].attempts { gathered[i].attempts.has(at) }
   }
 
   operations
@@ -78,6 +88,8 @@ fn gather(
   claim every operation in result {
     every at in operation.attempts { operation.layer == layers[at] }
   }
+
+  claim has_callers(log, result)
 
   var operations = List<Operation>(), by_name = Map<(Scope, Size, Str), Size>()
   var operation_of = List<Size>.filled(log.size, 0)
@@ -109,6 +121,8 @@ fn gather(
         }
     }
 
+    invariant every index in 0..operations.size { is_in_scope(operations, index, names[index].0) }
+
     proof ancestry.parent_comes_first(log, links, ancestries, order, k)
     caller = ancestry.parent_in_chain(links[at], ancestries[at]).map(up => operation_of[up])
     scope = scope_of(log[at], caller)
@@ -139,6 +153,7 @@ fn gather(
     numbers_match(log, layers, links, ancestries, operation_of, names, a, b)
   }
 
+  proof callers_match(log, layers, links, ancestries, operation_of, names, operations)
   operations
 }
 
@@ -236,4 +251,21 @@ pub spec fn has_policies(log: [Attempt], declared: [Policy], grouped: [Operation
       at < log.size and policy_of(declared, log[at]) == declared[operation.layer]
     }
   }
+}
+
+pub spec fn has_callers(log: [Attempt], grouped: [Operation]) -> Bool {
+  every index, operation in grouped {
+    every at in operation.attempts { has_caller(log, grouped, index, at) }
+  }
+}
+
+// The attempt's parent is in its operation's caller. An operation with no caller is just one call.
+pub spec fn has_caller(log: [Attempt], grouped: [Operation], index: Int, at: Size) -> Bool {
+  operation = grouped.get(index) else return false
+  operation.is_orphan == not has_request(log, at)
+    and if operation.caller is some(caller) {
+      caller < index and any up in grouped[caller].attempts { parent_of(log, at) == up }
+    } else {
+      every other in operation.attempts { same_call(log, at, other) }
+    }
 }

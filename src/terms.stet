@@ -27,6 +27,11 @@ pub spec fn top_of(log: [Attempt], at: Int) -> Int? {
   top_within(log, at, log.size)
 }
 
+// Its chain of parents ends at an original request, so it isn't an orphan.
+pub spec fn has_request(log: [Attempt], at: Int) -> Bool {
+  top_of(log, at) is some(top) and log.get(top) is some(original) and original.parent is none
+}
+
 pub spec fn top_within(log: [Attempt], at: Int, links: Int) -> Int? {
   decreases links
   claim if 0 <= at < log.size and result is some(top) { 0 <= top < log.size }
@@ -80,6 +85,12 @@ pub spec fn same_operation(log: [Attempt], a: Int, b: Int) -> Bool {
   claim if same_call(log, a, b) { result }
 
   same_operation_within(log, a, b, log.size)
+}
+
+// How many attempts the log has at this one's operation.
+pub spec fn tries_of(log: [Attempt], at: Int) -> Int {
+  opaque
+  range_list(0, log.size).count(other => same_operation(log, at, other))
 }
 
 pub spec fn same_operation_within(log: [Attempt], a: Int, b: Int, links: Int) -> Bool {

@@ -83,3 +83,91 @@ proof fn fair_waits_are_accepted(
     }
   }
 }
+
+proof fn operations_are_permitted(
+  log: [Attempt],
+  declared: [Policy],
+  grouped: [operations.Operation],
+  flagged: [Violation],
+) {
+  require operations.is_grouped(log, grouped),
+    operations.has_callers(log, grouped),
+    operations.has_policies(log, declared, grouped)
+  require every attempt in log { attempt.start <= attempt.end }
+  require flags_exactly(log, declared, 0s, flagged), keeps_policies(log, flagged)
+  claim multiplication.are_permitted(grouped, declared)
+
+  prove every at, attempt in log {
+    policy_of(declared, attempt) is some(policy) and keeps_policy(log, policy, at)
+  }
+
+  prove every index in 0..grouped.size {
+    multiplication.is_permitted(grouped, declared, index)
+  } by {
+    operation = grouped[index]
+    policy = declared[operation.layer]
+    operations.calls_fit_caller(log, grouped, index)
+    operations.calls_cover_attempts(log, operation.attempts, operation.calls)
+    prove every call in operation.calls { worst_cases.permits(policy, call.size) } by {
+      call_is_permitted(log, policy, call)
+    }
+  }
+}
+
+spec fn keeps_policy(log: [Attempt], policy: Policy, at: Int) -> Bool {
+  log.get(at) is some(attempt)
+    and attempt.start <= attempt.end
+    and not is_guilty(log, policy, 0s, at, :limit)
+    and not is_guilty(log, policy, 0s, at, :deadline)
+    and not is_guilty(log, policy, 0s, at, :short_wait)
+}
+
+proof fn call_is_permitted(log: [Attempt], policy: Policy, call: [Size]) {
+  require operations.is_whole_call(log, call), operations.is_in_order(log, call)
+  require every at in call { keeps_policy(log, policy, at) }
+  claim worst_cases.permits(policy, call.size)
+
+  last = call.size - 1
+  operations.position_is_retry(log, call, 0)
+  operations.position_is_retry(log, call, last)
+  prove terms.is_first(log, call[last], call[0])
+  waits_add_up(log, policy, call, last)
+}
+
+proof fn waits_add_up(log: [Attempt], policy: Policy, call: [Size], k: Int) {
+  require operations.is_whole_call(log, call), operations.is_in_order(log, call), 0 <= k < call.size
+  require every at in call { keeps_policy(log, policy, at) }
+  decreases k
+  claim log[call[k]].end.micros() - log[call[0]].start.micros()
+    >= worst_cases.least_time(policy, k + 1)
+
+  if k > 0 {
+    waits_add_up(log, policy, call, k - 1)
+    operations.position_is_retry(log, call, k - 1)
+    operations.position_is_retry(log, call, k)
+    prove is_previous(log, call[k], call[k - 1])
+  }
+}
+
+proof fn loads_cover_attempts(
+  log: [Attempt],
+  declared: [Policy],
+  grouped: [operations.Operation],
+  loads: [LayerLoad],
+) {
+  require operations.is_grouped(log, grouped),
+    operations.has_callers(log, grouped),
+    operations.has_policies(log, declared, grouped)
+  require every operation in grouped {
+    operation.is_orphan or any load in loads { load.layer == declared[operation.layer].layer }
+  }
+
+  require every load in loads { multiplication.covers(load, grouped, declared) }
+  claim fits_worst_cases(log, loads)
+
+  prove every operation in grouped {
+    every at in operation.attempts { tries_of(log, at) == operation.attempts.size }
+  } by {
+    operations.size_is_tries(log, operation.attempts, at)
+  }
+}

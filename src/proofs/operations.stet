@@ -212,3 +212,133 @@ pub proof fn has_one_previous(log: [Attempt], grouped: [Operation], at: Int, pre
     }
   }
 }
+
+spec fn is_in_scope(operations: [Operation], index: Int, scope: Scope) -> Bool {
+  operation = operations.get(index) else return false
+  match scope {
+    :client(_) => operation.caller is none and not operation.is_orphan
+    :operation(above) => operation.caller == above
+      and above < index
+      and operation.is_orphan == operations[above].is_orphan
+    :parent_id(_) => operation.caller is none and operation.is_orphan
+  }
+}
+
+proof fn callers_match(
+  log: [Attempt],
+  layers: [Size],
+  links: [Link],
+  ancestries: [Ancestry],
+  operation_of: [Size],
+  names: [(Scope, Size, Str)],
+  operations: [Operation],
+) {
+  require is_numbered(log, layers, links, ancestries, operation_of, names),
+    operations.size == names.size
+  require every index in 0..operations.size { is_in_scope(operations, index, names[index].0) }
+  require every at in 0..log.size { operations[operation_of[at]].attempts.has(at) }
+  require every index, operation in operations {
+    every at in operation.attempts { at < log.size and operation_of[at] == index }
+  }
+
+  claim has_callers(log, operations)
+
+  prove every index, operation in operations {
+    every at in operation.attempts { has_caller(log, operations, index, at) }
+  } by {
+    orphans_match(log, layers, links, ancestries, operation_of, names, operations, at)
+    if links[at] is :parent(up) and ancestries[at] is :ends(_, _) {
+      prove operation.caller == operation_of[up] and operations[operation_of[up]].attempts.has(up)
+    } else {
+      prove operation.caller is none
+      prove every other in operation.attempts { same_call(log, at, other) }
+    }
+  }
+}
+
+proof fn orphans_match(
+  log: [Attempt],
+  layers: [Size],
+  links: [Link],
+  ancestries: [Ancestry],
+  operation_of: [Size],
+  names: [(Scope, Size, Str)],
+  operations: [Operation],
+  at: Int,
+) {
+  require is_numbered(log, layers, links, ancestries, operation_of, names),
+    operations.size == names.size
+  require every index in 0..operations.size { is_in_scope(operations, index, names[index].0) }
+  require 0 <= at < log.size
+  decreases depth_of(ancestries[at])
+  claim operations[operation_of[at]].is_orphan == not has_request(log, at)
+
+  prove is_in_scope(operations, operation_of[at], names[operation_of[at]].0)
+
+  if links[at] is :parent(up) and ancestries[at] is :ends(_, _) {
+    orphans_match(log, layers, links, ancestries, operation_of, names, operations, up)
+  }
+}
+
+// Each call has a parent of its own in the operation that it serves.
+pub proof fn calls_fit_caller(log: [Attempt], grouped: [Operation], index: Int) {
+  require is_grouped(log, grouped), has_callers(log, grouped), 0 <= index < grouped.size
+  claim if grouped[index].caller is some(caller) {
+    caller < index and grouped[index].calls.size <= grouped[caller].attempts.size
+  } else {
+    grouped[index].calls.size <= 1
+  }
+
+  operation = grouped[index]
+  calls = operation.calls
+  prove has_caller(log, grouped, index, operation.attempts[0])
+  prove every call in calls {
+    call.size > 0 and operation.attempts.has(call[0]) and has_caller(log, grouped, index, call[0])
+  }
+
+  if operation.caller is some(caller) {
+    parents = calls.map(call => parent_of(log, call.first() else 0) else 0)
+    prove every k in 0..calls.size {
+      every j in 0..k { parents[j] != parents[k] }
+    } by {
+      prove same_operation(log, calls[j][0], calls[k][0])
+      unfold parent_of(log, calls[j][0])
+      unfold parent_of(log, calls[k][0])
+    }
+
+    pigeonhole(parents, up => up, grouped[caller].attempts)
+  } else if calls.size > 1 {
+    prove same_call(log, calls[0][0], calls[1][0])
+  }
+}
+
+pub proof fn calls_cover_attempts(log: [Attempt], attempts: [Size], calls: [List<Size>]) {
+  require is_in_order(log, attempts), is_split(log, attempts, calls)
+  claim attempts.size <= calls.sum(call => call.size)
+
+  pigeonhole(attempts, at => at, joined(calls))
+}
+
+spec fn joined(calls: [List<Size>]) -> [Size] {
+  claim result.size == calls.sum(call => call.size)
+  claim every call in calls {
+    every at in call { result.has(at) }
+  }
+
+  last = calls.last() else return []
+  joined(calls[..calls.size - 1]) + last
+}
+
+pub proof fn size_is_tries(log: [Attempt], attempts: [Size], at: Size) {
+  require is_whole_operation(log, attempts), is_in_order(log, attempts), attempts.has(at)
+  claim tries_of(log, at) == attempts.size
+
+  unfold tries_of(log, at)
+  same = range_list(0, log.size).filter(other => same_operation(log, at, other))
+  prove every other in 0..log.size {
+    range_list(0, log.size)[other] == other and same.has(other) == attempts.has(other)
+  }
+
+  pigeonhole(attempts, other => other, same)
+  pigeonhole(same, other => other, attempts)
+}
