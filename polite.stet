@@ -128,6 +128,13 @@ pub fn audit(log: [Attempt], declared: [Policy], options: Options = Options {}) 
     fits_worst_cases(log, result.layers)
   }
 
+  // Rule 7. Clients are only said to be in step if they retried together more than once.
+  claim if succeeds {
+    every group in result.in_step {
+      lockstep.is_in_step(log, options.step_window, options.step_clients, group)
+    }
+  }
+
   input.check_times(log)
   layers = input.find_layers(log, declared)
   links = input.link_parents(log)
