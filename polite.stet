@@ -65,7 +65,8 @@ pub data Report {
   orphans: List<Orphan>,
 }
 
-// Audits a log, which may be in any order. Each layer in it needs a policy.
+// Audits a log, whose order only matters among attempts with the same start and end. Each layer in
+// it needs a policy. The rules below are numbered as in NOTES.md.
 pub fn audit(log: [Attempt], declared: [Policy], options: Options = Options {}) -> Report
     fails BadInput {
   claim succeeds
@@ -142,7 +143,6 @@ pub fn audit(log: [Attempt], declared: [Policy], options: Options = Options {}) 
   proof ancestry.links_give_tops(log, links, ancestries)
   grouped = operations.group(log, layers, links, ancestries)
   attribution.Attribution { requests, orphans } = attribution.attribute(log, ancestries)
-  prove every at, attempt in log { policy_of(declared, attempt) == declared[layers[at]] }
   flagged = find_violations(log, declared, links, ancestries, grouped, options.tolerance)
   proof fair_waits_are_accepted(log, declared, grouped, options.tolerance, flagged)
   loads = multiplication.measure(grouped, declared)
@@ -177,9 +177,6 @@ fn find_violations(
   repeated = check_operations(log, declared, grouped, received, tolerance)
   early = hints.ignored(log, received, tolerance)
   late = abandoned.outlived_callers(log, links, ancestries, tolerance)
-  prove every attempt in log { policy_of(declared, attempt) is not none }
-  prove are_fair(log, declared, tolerance, early)
-  prove are_fair(log, declared, tolerance, late)
   findings = repeated + early + late
   prove are_fair(log, declared, tolerance, findings)
   prove every at, attempt in log {
@@ -189,14 +186,9 @@ fn find_violations(
         is_found(findings, at, kind)
       }
     }
-  } by {
-    cases kind
   }
 
-  spec unsorted = findings
-  flagged = violations.in_log_order(log, findings)
-  proof findings_are_reported(log, declared, tolerance, unsorted, flagged)
-  flagged
+  violations.in_log_order(log, findings)
 }
 
 fn check_operations(

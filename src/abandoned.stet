@@ -19,11 +19,9 @@ pub fn outlived_callers(
   var quitters = List<Size?>.filled(log.size, none), findings = List<Finding>()
   order = ancestry.parents_first(ancestries)
   for k, at in order {
-    invariant quitters.size == log.size
     invariant every j in 0..k { is_first_quitter(log, order[j], quitters[order[j]]) }
     invariant every j in k..order.size { quitters[order[j]] is none }
     invariant every j in 0..k { has_overrun_found(log, tolerance, findings, order[j]) }
-    invariant every found in findings { is_true_overrun(log, tolerance, found) }
 
     proof ancestry.parent_comes_first(log, links, ancestries, order, k)
     prove every caller in 0..log.size {

@@ -39,9 +39,7 @@ pub fn parents_first(ancestries: [Ancestry]) -> List<Size> {
   claim is_parents_first(ancestries, result)
 
   var order = List<Size>.filled_by(ancestries.size, at => at)
-  spec unsorted = order
   order.sort_by_int(at => if ancestries[at] is :ends(_, depth) { depth } else { 0 })
-  prove every at in 0..ancestries.size { unsorted[at] == at and order.has(at) }
   order
 }
 

@@ -16,14 +16,7 @@ pub fn find_all(log: [Attempt], grouped: [Operation]) -> List<Hint?> {
   claim are_strongest(log, result)
 
   var hints = List<Hint?>.filled(log.size, none)
-  for index, operation in grouped {
-    invariant hints.size == log.size
-    invariant every i in 0..index {
-      every at in grouped[i].attempts { is_strongest(log, at, hints[at]) }
-    }
-
-    find_in_operation(log, operation.attempts, edit hints)
-  }
+  for operation in grouped { find_in_operation(log, operation.attempts, edit hints) }
 
   hints
 }
@@ -37,8 +30,8 @@ fn find_in_operation(log: [Attempt], order: [Size], edit hints: [Hint?]) {
   // Attempts can overlap, and a hint only arrives when its attempt ends.
   var on_the_way = Heap<Size>(), strongest: Hint? = none
   for k, at in order {
+    // The attempts so far have their final answers.
     invariant every j in 0..k { is_strongest(log, order[j], hints[order[j]]) }
-    invariant every i in 0..log.size { order.has(i) or hints[i] == (old hints)[i] }
     invariant is_tracked(log, order, k, on_the_way.items(), strongest)
     invariant is_heap(on_the_way.items(), (a, b) => log[a].end < log[b].end)
     invariant if strongest is some(hint) { k > 0 and log[hint.from].end <= log[order[k - 1]].start }
@@ -48,7 +41,6 @@ fn find_in_operation(log: [Attempt], order: [Size], edit hints: [Hint?]) {
     while on_the_way.peek() is some(from) and log[from].end <= now {
       decreases on_the_way.size
       invariant is_tracked(log, order, k, on_the_way.items(), strongest)
-      invariant is_heap(on_the_way.items(), (a, b) => log[a].end < log[b].end)
       invariant if strongest is some(hint) {
         log[hint.from].end <= now
           and hint.time_left.micros() == pause_end(log[hint.from]) - now.micros()
@@ -63,14 +55,12 @@ fn find_in_operation(log: [Attempt], order: [Size], edit hints: [Hint?]) {
     }
 
     proof first_ends_first(log, on_the_way.items())
-    prove every from in on_the_way.items() { log[from].end > now }
+    prove every from in on_the_way.items() { log[from].end > now }  // The rest haven't arrived.
     prove every from in 0..log.size {
       has_hint(log, at, from)
         == ((any j in 0..k { order[j] == from })
           and log[from].end <= now
           and log[from].retry_after is not none)
-    } by {
-      operations.earlier_is_before(log, order, k, from)
     }
 
     prove is_strongest(log, at, strongest)

@@ -7,7 +7,7 @@ import ./terms { is_ancestor, is_first, is_previous, precedes, retry_of, same_op
 import ./violations { Finding, Kind, Problem, kind_of }
 import ./waits { WaitRange }
 
-// The policy is that of the attempt's layer.
+// Whether an attempt should be flagged for this kind of problem. The policy is its layer's.
 pub spec fn is_guilty(
   log: [Attempt],
   policy: Policy,

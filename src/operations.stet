@@ -42,28 +42,10 @@ pub fn group(
   var operations = gather(log, layers, links, ancestries)
   spec gathered = operations
   for index, edit operation in operations {
-    invariant operations.size == gathered.size
     invariant every i in index..gathered.size { operations[i] == gathered[i] }
-    invariant every i in 0..index {
-      is_in_order(log, operations[i].attempts)
-        and is_whole_operation(log, operations[i].attempts)
-        and is_split(log, operations[i].attempts, operations[i].calls)
-        and is_permutation(operations[i].attempts, gathered[i].attempts)
-        and operations[i].layer == gathered[i].layer
-        and operations[i].caller == gathered[i].caller
-        and operations[i].is_orphan == gathered[i].is_orphan
-    }
 
     put_in_order(log, edit operation.attempts)
     operation.calls = calls_of(log, links, operation.attempts)
-  }
-
-  prove every i in 0..gathered.size {
-    every at in gathered[i].attempts { operations[i].attempts.has(at) }
-  }
-
-  prove every i in 0..gathered.size {
-    every at in operations[i].attempts { gathered[i].attempts.has(at) }
   }
 
   operations
@@ -94,6 +76,8 @@ fn gather(
   var operations = List<Operation>(), by_name = Map<(Scope, Size, Str), Size>()
   var operation_of = List<Size>.filled(log.size, 0)
   order = ancestry.parents_first(ancestries)
+
+  // For the proof: which attempts have been placed, and each operation's key in `by_name`.
   spec var is_done = range_list(0, log.size).map(_ => false)
   spec var names: List<(Scope, Size, Str)> = []
   for k, at in order {
@@ -172,9 +156,6 @@ fn calls_of(log: [Attempt], links: [Link], attempts: [Size]) -> List<List<Size>>
   claim is_split(log, attempts, result)
 
   by_parent = attempts.group_by(at => links[at])
-  prove every link, call in by_parent {
-    call.size > 0 and call == attempts.filter(at => links[at] == link)
-  }
 
   prove every link, call in by_parent { is_call_for(log, links, attempts, link, call) } by {
     filter_is_call(log, links, attempts, link, call)
@@ -184,15 +165,11 @@ fn calls_of(log: [Attempt], links: [Link], attempts: [Size]) -> List<List<Size>>
   spec keys = by_parent.keys()
   prove keys.size == calls.size and keys.all_distinct(link => link)
   prove every k, call in calls { is_call_for(log, links, attempts, keys[k], call) }
-  prove every at in attempts {
-    by_parent.has(links[at]) and by_parent[links[at]].has(at) and calls.has(by_parent[links[at]])
-  }
 
   prove every k in 0..calls.size {
     every j in 0..k { not same_call(log, calls[j][0], calls[k][0]) }
   } by {
     prove links[calls[j][0]] == keys[j] and links[calls[k][0]] == keys[k]
-    prove not calls[j].has(calls[k][0])
   }
 
   calls

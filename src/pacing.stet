@@ -30,15 +30,10 @@ pub fn check_call(
   var findings = List<Finding>()
   for retry, at in call {
     invariant every k in 0..retry { has_pacing_found(log, policy, tolerance, findings, call[k]) }
-    invariant every found in findings {
-      call.has(found.at) and is_fair(log, policy, tolerance, found)
-    }
 
     prove every other in 0..log.size {
       is_first(log, at, other) == (other == call[0])
         and is_previous(log, at, other) == (retry >= 1 and other == call[retry - 1])
-    } by {
-      prove call.has(other) == terms.same_call(log, at, other)
     }
 
     if limit_problem(policy, retry + 1) is some(problem) { findings.push(Finding { at, problem }) }
@@ -59,7 +54,6 @@ pub fn check_call(
     }
 
     if deadline_problem(policy, log[at].end - log[call[0]].start, tolerance) is some(problem) {
-      prove is_fair(log, policy, tolerance, Finding { at, problem })
       findings.push(Finding { at, problem })
     }
 

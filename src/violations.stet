@@ -73,6 +73,7 @@ pub spec fn is_about(violation: Violation, attempt: Attempt) -> Bool {
     and violation.client == attempt.client
 }
 
+// A problem without its details, for claims.
 pub spec type Kind =
   | limit
   | short_wait

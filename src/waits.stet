@@ -26,7 +26,6 @@ pub fn Schedule.new(policy: Policy) -> Schedule {
     prove is_range_of(policy, ranges.size + 1, range) by {
       unfold shortest_wait(policy, ranges.size + 1)
       unfold longest_wait(policy, ranges.size + 1)
-      cases policy.jitter
     }
 
     ranges.push(range)

@@ -75,14 +75,11 @@ fn attempts_within(policy: Policy, deadline: Span) -> Int? {
     invariant 0 <= time_left.micros() == deadline.micros() - least_time(policy, index + 1)
 
     prove least_time(policy, index + 2) == least_time(policy, index + 1) + range.shortest.micros()
-    proof time_grows(policy, index + 1)
-    proof time_grows(policy, index + 2)
     if range.shortest > time_left { return index + 1 }
     time_left -= range.shortest
   }
 
   steady_wait = schedule.ranges[schedule.ranges.size - 1].shortest
-  proof time_grows(policy, schedule.ranges.size + 1)
   prove every attempts: Int {
     if attempts > schedule.ranges.size {
       least_time(policy, attempts)
@@ -116,26 +113,6 @@ pub spec fn least_time(policy: Policy, attempts: Int) -> Int {
   } else {
     least_time(policy, attempts - 1) + shortest_wait(policy, attempts - 1)
   }
-}
-
-proof fn time_grows(policy: Policy, attempts: Int) {
-  claim every other: Int {
-    if other <= attempts {
-      least_time(policy, other) <= least_time(policy, attempts)
-    } else {
-      least_time(policy, other) >= least_time(policy, attempts)
-    }
-  } by {
-    fewer_take_less(policy, min(other, attempts), max(other, attempts))
-  }
-}
-
-proof fn fewer_take_less(policy: Policy, fewer: Int, more: Int) {
-  require fewer <= more
-  decreases more - fewer
-  claim least_time(policy, fewer) <= least_time(policy, more)
-
-  if fewer < more { fewer_take_less(policy, fewer, more - 1) }
 }
 
 proof fn time_grows_steadily(policy: Policy, schedule: Schedule, attempts: Int) {

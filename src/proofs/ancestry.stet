@@ -8,7 +8,6 @@ pub proof fn links_give_tops(log: [Attempt], links: [Link], found: [Ancestry]) {
   prove every at in 0..log.size { is_ancestry_of(log, at, found[at]) } by {
     depth_is_below_size(log, links, found, at)
     top_within_depth(log, links, found, at, log.size)
-    unfold top_of(log, at)
   }
 }
 
@@ -58,9 +57,7 @@ pub proof fn ancestors_step(log: [Attempt], links: [Link], found: [Ancestry], ab
       and found[at] is :ends(_, _)
       and (up == above or is_ancestor(log, above, up)))
 
-  unfold is_ancestor(log, above, at)
   if links[at] is :parent(up) and found[at] is :ends(_, _) {
-    unfold is_ancestor(log, above, up)
     depth_is_enough(log, links, found, above, up, log.size - 1)
   }
 }

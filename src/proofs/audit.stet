@@ -20,41 +20,6 @@ spec fn is_paced(
     and pacing.has_pacing_found(log, policy, tolerance, findings, at)
 }
 
-proof fn findings_are_reported(
-  log: [Attempt],
-  declared: [Policy],
-  tolerance: Span,
-  findings: [Finding],
-  flagged: [Violation],
-) {
-  require input.has_distinct_ids(log), are_fair(log, declared, tolerance, findings)
-  require every attempt in log { policy_of(declared, attempt) is not none }
-  require every at, attempt in log {
-    every kind: Kind {
-      if policy_of(declared, attempt) is some(policy)
-          and is_guilty(log, policy, tolerance, at, kind) {
-        is_found(findings, at, kind)
-      }
-    }
-  }
-
-  require every found in findings {
-    any violation in flagged { violations.reports(log, found, violation) }
-  }
-
-  require every violation in flagged {
-    any found in findings { violations.reports(log, found, violation) }
-  }
-
-  claim flags_exactly(log, declared, tolerance, flagged) and are_accurate(log, declared, flagged)
-
-  prove every at, attempt in log {
-    every kind: Kind {
-      is_flagged(flagged, attempt, kind) == is_found(findings, at, kind)
-    }
-  }
-}
-
 proof fn fair_waits_are_accepted(
   log: [Attempt],
   declared: [Policy],
@@ -78,12 +43,11 @@ proof fn fair_waits_are_accepted(
         and ranges.is_in_range(policy, retry_of(log, at), attempt.start - log[previous].end) {
       ranges.rounding_is_outward(policy, retry_of(log, at), attempt.start - log[previous].end)
       operations.has_one_previous(log, grouped, at, previous)
-      prove not is_guilty(log, policy, tolerance, at, :short_wait)
-      prove not is_guilty(log, policy, tolerance, at, :long_wait)
     }
   }
 }
 
+// Rule 6 rests on this. Each call keeps to its own policy, and has a parent of its own.
 proof fn operations_are_permitted(
   log: [Attempt],
   declared: [Policy],
@@ -96,10 +60,6 @@ proof fn operations_are_permitted(
   require every attempt in log { attempt.start <= attempt.end }
   require flags_exactly(log, declared, 0s, flagged), keeps_policies(log, flagged)
   claim multiplication.are_permitted(grouped, declared)
-
-  prove every at, attempt in log {
-    policy_of(declared, attempt) is some(policy) and keeps_policy(log, policy, at)
-  }
 
   prove every index in 0..grouped.size {
     multiplication.is_permitted(grouped, declared, index)
@@ -129,8 +89,6 @@ proof fn call_is_permitted(log: [Attempt], policy: Policy, call: [Size]) {
 
   last = call.size - 1
   operations.position_is_retry(log, call, 0)
-  operations.position_is_retry(log, call, last)
-  prove terms.is_first(log, call[last], call[0])
   waits_add_up(log, policy, call, last)
 }
 
@@ -144,8 +102,6 @@ proof fn waits_add_up(log: [Attempt], policy: Policy, call: [Size], k: Int) {
   if k > 0 {
     waits_add_up(log, policy, call, k - 1)
     operations.position_is_retry(log, call, k - 1)
-    operations.position_is_retry(log, call, k)
-    prove is_previous(log, call[k], call[k - 1])
   }
 }
 

@@ -54,7 +54,6 @@ proof fn numbers_match(
   claim same_operation(log, a, b) == (operation_of[a] == operation_of[b])
 
   numbers_match_within(log, layers, links, ancestries, operation_of, names, a, b, log.size)
-  unfold same_operation(log, a, b)
 }
 
 proof fn numbers_match_within(
@@ -72,13 +71,6 @@ proof fn numbers_match_within(
   require 0 <= a < log.size, 0 <= b < log.size, depth_of(ancestries[a]) <= most
   decreases most
   claim same_operation_within(log, a, b, most) == (operation_of[a] == operation_of[b])
-
-  prove if log[a].parent == log[b].parent { parent_of(log, a) == parent_of(log, b) } by {
-    unfold parent_of(log, a)
-    unfold parent_of(log, b)
-  }
-
-  prove (operation_of[a] == operation_of[b]) == (names[operation_of[a]] == names[operation_of[b]])
 
   if ancestries[a] is :ends(_, _)
       and links[a] is :parent(above_a)
@@ -118,37 +110,11 @@ proof fn filter_is_call(log: [Attempt], links: [Link], attempts: [Size], link: L
   require call.size > 0, call == attempts.filter(at => links[at] == link)
   claim is_call_for(log, links, attempts, link, call)
 
-  filter_keeps_order(log, links, attempts, link)
-  prove every at in call { attempts.has(at) and links[at] == link }
-  prove every at in attempts {
-    if links[at] == link { call.has(at) }
-  }
-
   prove every a in call {
     every b in 0..log.size { call.has(b) == same_call(log, a, b) }
   } by {
-    prove attempts.has(a) and links[a] == link
     prove attempts.has(b) == same_operation(log, a, b)
-    calls_go_by_links(log, links[a], links[b], a, b)
   }
-}
-
-proof fn filter_keeps_order(log: [Attempt], links: [Link], attempts: [Size], link: Link) {
-  require is_in_order(log, attempts), every at in attempts { at < links.size }
-  claim is_in_order(log, attempts.filter(at => links[at] == link))
-
-  if attempts.size > 0 {
-    filter_keeps_order(log, links, attempts[..attempts.size - 1], link)
-  }
-}
-
-proof fn calls_go_by_links(log: [Attempt], link_a: Link, link_b: Link, a: Int, b: Int) {
-  require ancestry.is_link_of(log, a, link_a), ancestry.is_link_of(log, b, link_b)
-  claim same_call(log, a, b) == (same_operation(log, a, b) and link_a == link_b)
-
-  unfold same_operation(log, a, b)
-  unfold parent_of(log, a)
-  unfold parent_of(log, b)
 }
 
 // In a list that's in order, the attempts that precede one are those before it.
@@ -158,31 +124,20 @@ pub proof fn earlier_is_before(log: [Attempt], order: [Size], k: Int, earlier: I
     == ((any at in order { at == earlier }) and precedes(log, earlier, order[k]))
 }
 
+// Each attempt of a call has one more before it than the previous one had.
 pub proof fn position_is_retry(log: [Attempt], call: [Size], k: Int) {
   require is_whole_call(log, call), is_in_order(log, call), 0 <= k < call.size
   decreases k
   claim retry_of(log, call[k]) == k
 
-  unfold retry_of(log, call[k])
   everyone = range_list(0, log.size)
   prove every other in 0..log.size {
     (same_call(log, call[k], other) and precedes(log, other, call[k]))
       == any j in 0..k { call[j] == other }
-  } by {
-    earlier_is_before(log, call, k, other)
   }
 
-  if k == 0 {
-    count_range(everyone, other => same_call(log, call[k], other) and precedes(log, other, call[k]))
-  } else {
+  if k > 0 {
     position_is_retry(log, call, k - 1)
-    unfold retry_of(log, call[k - 1])
-    prove every other in 0..log.size {
-      (same_call(log, call[k - 1], other) and precedes(log, other, call[k - 1]))
-        == any j in 0..k - 1 { call[j] == other }
-    } by {
-      earlier_is_before(log, call, k - 1, other)
-    }
 
     count_differs_at(
       everyone,
@@ -199,10 +154,7 @@ pub proof fn has_one_previous(log: [Attempt], grouped: [Operation], at: Int, pre
     if terms.is_previous(log, at, other) { other == previous }
   }
 
-  prove grouped.any(operation => operation.attempts.has(at))
-
   if grouped.first_where(operation => operation.attempts.has(at)) is some(operation) {
-    prove operation.calls.any(call => call.has(at))
     if operation.calls.first_where(call => call.has(at)) is some(call) {
       prove every k in 0..call.size { retry_of(log, call[k]) == k } by {
         position_is_retry(log, call, k)
@@ -247,12 +199,6 @@ proof fn callers_match(
     every at in operation.attempts { has_caller(log, operations, index, at) }
   } by {
     orphans_match(log, layers, links, ancestries, operation_of, names, operations, at)
-    if links[at] is :parent(up) and ancestries[at] is :ends(_, _) {
-      prove operation.caller == operation_of[up] and operations[operation_of[up]].attempts.has(up)
-    } else {
-      prove operation.caller is none
-      prove every other in operation.attempts { same_call(log, at, other) }
-    }
   }
 }
 
@@ -273,8 +219,6 @@ proof fn orphans_match(
   decreases depth_of(ancestries[at])
   claim operations[operation_of[at]].is_orphan == not has_request(log, at)
 
-  prove is_in_scope(operations, operation_of[at], names[operation_of[at]].0)
-
   if links[at] is :parent(up) and ancestries[at] is :ends(_, _) {
     orphans_match(log, layers, links, ancestries, operation_of, names, operations, up)
   }
@@ -291,20 +235,12 @@ pub proof fn calls_fit_caller(log: [Attempt], grouped: [Operation], index: Int) 
 
   operation = grouped[index]
   calls = operation.calls
-  prove has_caller(log, grouped, index, operation.attempts[0])
   prove every call in calls {
     call.size > 0 and operation.attempts.has(call[0]) and has_caller(log, grouped, index, call[0])
   }
 
   if operation.caller is some(caller) {
     parents = calls.map(call => parent_of(log, call.first() else 0) else 0)
-    prove every k in 0..calls.size {
-      every j in 0..k { parents[j] != parents[k] }
-    } by {
-      prove same_operation(log, calls[j][0], calls[k][0])
-      unfold parent_of(log, calls[j][0])
-      unfold parent_of(log, calls[k][0])
-    }
 
     pigeonhole(parents, up => up, grouped[caller].attempts)
   } else if calls.size > 1 {
@@ -333,7 +269,6 @@ pub proof fn size_is_tries(log: [Attempt], attempts: [Size], at: Size) {
   require is_whole_operation(log, attempts), is_in_order(log, attempts), attempts.has(at)
   claim tries_of(log, at) == attempts.size
 
-  unfold tries_of(log, at)
   same = range_list(0, log.size).filter(other => same_operation(log, at, other))
   prove every other in 0..log.size {
     range_list(0, log.size)[other] == other and same.has(other) == attempts.has(other)

@@ -1,5 +1,6 @@
 part of ranges
 
+// Rule 1 rests on this. A wait in the exact range is in the rounded one too.
 pub proof fn rounding_is_outward(policy: Policy, retry: Int, wait: Duration) {
   require retry >= 1, is_in_range(policy, retry, wait)
   claim shortest_wait(policy, retry) <= wait.micros() <= longest_wait(policy, retry)
@@ -54,7 +55,6 @@ proof fn rounded_down_is_below(policy: Policy, growths: Int) {
   claim base_rounded_down(policy, growths) * scale_after(growths)
     <= exact_base(policy, growths) * 1_000_000
 
-  scale_up(base_rounded_down(policy, growths), cap_of(policy), scale_after(growths))
   if growths > 0 {
     rounded_down_is_below(policy, growths - 1)
     before = base_rounded_down(policy, growths - 1)
@@ -62,7 +62,6 @@ proof fn rounded_down_is_below(policy: Policy, growths: Int) {
     prove scale_after(growths) == 100 * scale
     prove uncapped(policy, growths) == uncapped(policy, growths - 1) * policy.growth.units
     scale_up(before * scale, uncapped(policy, growths - 1), policy.growth.units)
-    scale_up(base_rounded_down(policy, growths) * 100, before * policy.growth.units, scale)
   }
 }
 
@@ -79,12 +78,8 @@ proof fn rounded_up_is_above(policy: Policy, growths: Int) {
     rounded_up_is_above(policy, growths - 1)
     before = base_rounded_up(policy, growths - 1)
     scale = scale_after(growths - 1)
-    scale_up(100, policy.growth.units, before)
-    prove scale_after(growths) == 100 * scale
-    prove uncapped(policy, growths) == uncapped(policy, growths - 1) * policy.growth.units
     if base_rounded_up(policy, growths) < cap_of(policy) {
       scale_up(uncapped(policy, growths - 1), before * scale, policy.growth.units)
-      scale_up(before * policy.growth.units, base_rounded_up(policy, growths) * 100, scale)
     }
   }
 }
@@ -108,10 +103,6 @@ pub proof fn stays_steady(policy: Policy, steady: Int, retry: Int) {
   claim longest_wait(policy, retry) == longest_wait(policy, steady)
 
   base_stays_steady(policy, steady, retry)
-  unfold shortest_wait(policy, retry)
-  unfold shortest_wait(policy, steady)
-  unfold longest_wait(policy, retry)
-  unfold longest_wait(policy, steady)
 }
 
 proof fn base_stays_steady(policy: Policy, steady: Int, retry: Int) {
