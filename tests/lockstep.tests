@@ -116,6 +116,33 @@ test "a few who leave a crowd together have to stay together twice more" {
   expect groups(others + early + late + steady) == [group(["a", "b", "c"], [100, 200, 300, 2000])]
 }
 
+// They retry with everyone else at `wave`, and then each goes its own way.
+fn scattering(count: Size, wave: Int) -> List<List<Attempt>> {
+  List.filled_by(count, n => calling("left{wave}-{n}", [0, wave, 10 * wave + 50 * n]))
+}
+
+test "a group is at least half of those who went on, however many stopped" {
+  herd = ["a", "b", "c"].map(client => calling(client, [0, 100, 300]))
+  stopped = List.filled_by(7, n => calling("stopped{n}", [0, 100]))
+  expect groups(herd + stopped + scattering(3, 100)) == [group(["a", "b", "c"], [100, 300])]
+  expect groups(herd + stopped + scattering(4, 100)) == []
+}
+
+test "twice the usual number who leave a crowd only have to stay together once more" {
+  names = ["a", "b", "c", "d", "e", "f"]
+  herd = names.map(client => calling(client, [0, 100, 200, 300]))
+  crowds = scattering(7, 100) + scattering(7, 200)
+  expect groups(crowds + herd) == [group(names, [100, 200, 300])]
+  expect groups(crowds + herd[..5]) == []
+}
+
+test "a client's separate calls don't add up to two waves" {
+  expect groups(["a", "b", "c"].flat_map(client => {
+    calls: List<List<Attempt>> = [calling(client, [0, 100]), calling(client, [200, 300], "put")]
+    calls
+  })) == []
+}
+
 type Client = a | b | c | d
 type Wait = Int where 0 <= it <= 3
 
