@@ -42,3 +42,11 @@ test "an orphan's work is held to the callers that the log does have" {
   log = [under("lost", "api", tried("b", 0, 50, :unknown)), under("b", "db", tried("c", 1, 60))]
   expect problems(log) == [("c", :outlived_caller("b", 10ms))]
 }
+
+test "work below a circle of parents is held to its callers, up to the first in the circle" {
+  expect problems([
+    under("b", "app", tried("a", 0, 100, :unknown)),
+    under("a", "api", tried("b", 10, 20, :unknown)),
+    under("a", "db", tried("c", 30, 130)),
+  ]) == [("c", :outlived_caller("a", 30ms))]
+}

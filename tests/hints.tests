@@ -57,6 +57,15 @@ test "a hint still holds when the caller retries" {
   ]) == [("d2", :ignored_hint("d1", 988ms))]
 }
 
+test "it does so even when the parents loop" {
+  expect problems([
+    under("a1", "app", tried("a1", 0, 10)),
+    under("a1", "db", asking(1s, tried("d1", 1, 9))),
+    under("a1", "app", tried("a2", 20, 30)),
+    under("a2", "db", tried("d2", 21, 29)),
+  ]) == [("d2", :ignored_hint("d1", 988ms))]
+}
+
 test "a hint that outlasts the calendar is still exact" {
   forever = (1 << 60) * 1us
   expect problems(hint_then_wait(forever, 80), [app]) == [("b", :ignored_hint("a", forever - 80ms))]

@@ -76,3 +76,24 @@ test "orphans are flagged too" {
   log = [under(parent, "db", charge("c1", 2, 8, :unknown)), under(parent, "db", charge("c2", 8, 9))]
   expect problems(log) == [("c2", :unsafe_repeat("c1"))]
 }
+
+// The api retries, below an attempt that has itself or one of its own descendants as its parent.
+fn below_circle(first: Attempt, second: Attempt) -> List<Attempt> {
+  [
+    under(each("a", "b1", "b2", "c1", "c2"), "app", tried("a", 0, 30)),
+    under("a", "api", tried("b1", 1, 9)),
+    under("b1", "db", first),
+    under("a", "api", tried("b2", 21, 29)),
+    under("b2", "db", second),
+  ]
+}
+
+test "an unsafe repeat from a caller's retry is flagged when the parents loop" {
+  expect problems(below_circle(charge("c1", 2, 8, :unknown), charge("c2", 22, 28)))
+    == [("c2", :unsafe_repeat("c1"))]
+}
+
+test "so is a retry after a permanent error" {
+  expect problems(below_circle(tried("c1", 2, 8, :permanent), tried("c2", 22, 28)))
+    == [("c2", :after_permanent_error("c1"))]
+}
