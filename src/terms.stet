@@ -77,7 +77,7 @@ pub spec fn is_first(log: [Attempt], at: Int, first: Int) -> Bool {
   same_call(log, at, first) and retry_of(log, first) == 0
 }
 
-// The same call, or else the same work for two attempts at one operation, whose parents don't loop.
+// The same call, or else the same work for two attempts at one operation.
 pub spec fn same_operation(log: [Attempt], a: Int, b: Int) -> Bool {
   opaque
 
@@ -97,8 +97,8 @@ pub spec fn same_operation_within(log: [Attempt], a: Int, b: Int, links: Int) ->
   decreases links
 
   if same_call(log, a, b) { return true }
-  if links <= 0 or top_of(log, a) is none or top_of(log, b) is none { return false }
-  same_work(log, a, b)
+  links > 0
+    and same_work(log, a, b)
     and parent_of(log, a) is some(above_a)
     and parent_of(log, b) is some(above_b)
     and same_operation_within(log, above_a, above_b, links - 1)
@@ -111,13 +111,14 @@ pub spec fn same_work(log: [Attempt], a: Int, b: Int) -> Bool {
     and log[a].operation == log[b].operation
 }
 
-// It's the attempt's parent, or its parent's parent, and so on, in a chain that doesn't loop.
+// It's the attempt's parent, or its parent's parent, and so on. That stops at the first attempt in a
+// circle, since one of a circle's links is false and the log doesn't say which.
 pub spec fn is_ancestor(log: [Attempt], above: Int, at: Int) -> Bool {
   opaque
 
   claim if result { 0 <= above < log.size and 0 <= at < log.size }
 
-  top_of(log, at) is not none and is_ancestor_within(log, above, at, log.size)
+  is_ancestor_within(log, above, at, log.size)
 }
 
 pub spec fn is_ancestor_within(log: [Attempt], above: Int, at: Int, links: Int) -> Bool {
@@ -125,6 +126,19 @@ pub spec fn is_ancestor_within(log: [Attempt], above: Int, at: Int, links: Int) 
   claim if result { 0 <= above < log.size and 0 <= at < log.size }
 
   links > 0
+    and not is_in_circle(log, at)
     and parent_of(log, at) is some(up)
     and (up == above or is_ancestor_within(log, above, up, links - 1))
+}
+
+// Following its parents leads back to it.
+pub spec fn is_in_circle(log: [Attempt], at: Int) -> Bool {
+  opaque
+  leads_to(log, at, at, log.size)
+}
+
+pub spec fn leads_to(log: [Attempt], from: Int, to: Int, links: Int) -> Bool {
+  decreases links
+
+  links > 0 and parent_of(log, from) is some(up) and (up == to or leads_to(log, up, to, links - 1))
 }

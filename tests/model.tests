@@ -55,20 +55,33 @@ fn tangled_log(edit rng: Rng, size: Size) -> List<Attempt> {
   log
 }
 
-// The attempt and those above it, nearest first. It's none if they never end.
-fn chain(log: [Attempt], attempt: Attempt) -> List<Attempt>? {
+// The attempt and those above it, nearest first. If they never end, it's one longer than the log.
+fn climb(log: [Attempt], attempt: Attempt) -> List<Attempt> {
   var found: List<Attempt> = [attempt]
   while log.first_where(other => found[found.size - 1].parent == other.id) is some(parent) {
-    if found.size > log.size { return none }
+    if found.size > log.size { break }
     found.push(parent)
   }
 
   found
 }
 
+// The same, or none if they never end.
+fn chain(log: [Attempt], attempt: Attempt) -> List<Attempt>? {
+  steps = climb(log, attempt)
+  if steps.size > log.size { none } else { steps }
+}
+
+// Those above the attempt, as far as the first that the climb meets twice.
+fn callers(log: [Attempt], attempt: Attempt) -> List<Attempt> {
+  steps = climb(log, attempt)
+  last = steps.find_where(step => steps.count(other => other.id == step.id) > 1)
+  copy steps[1..(last else (steps.size - 1)) + 1]
+}
+
 // Two attempts at one operation have the same path.
 fn path(log: [Attempt], attempt: Attempt) -> Text {
-  steps = chain(log, attempt) else [attempt]
+  steps = climb(log, attempt)
   top = steps[steps.size - 1]
   origin = if top.parent is some(id) { "parent {id}" } else { "client {top.client}" }
   steps.map(step => "{step.layer} {step.operation}").join("/") + "/" + origin
@@ -167,7 +180,7 @@ fn model_problems(
     found.push([problem])
   }
 
-  quitters = (chain(log, this) else [this])[1..].filter(caller => caller.outcome != :success)
+  quitters = callers(log, this).filter(caller => caller.outcome != :success)
   if quitters.map(caller => caller.end).min() is some(time) and this.end - time > tolerance {
     earliest = quitters.filter(caller => caller.end == time)
     found.push(earliest.map(caller => Problem.outlived_caller(caller.id, this.end - time)))
@@ -211,6 +224,27 @@ test "the violations are the model's" (size: LogSize, seed: Int, tolerance_ms: T
     expect found.size == expected.size
     expect found.all(v => v.layer == attempt.layer and v.client == attempt.client)
     for choices in expected { expect found.count(v => choices.has(v.problem)) == 1 }
+  }
+}
+
+test "no repeat is hidden, whatever parent the original requests are given" (
+  size: LogSize,
+  seed: Int,
+) {
+  var rng = random.new(seed)
+  log = tangled_log(edit rng, size)
+  policies = drawn_policies(edit rng)
+  wrong = "{rng.below(size + 1)}"
+  damaged = log.map(attempt => Attempt { ..attempt, parent: attempt.parent else wrong })
+  found = audit(damaged, policies).violations
+  for violation in audit(log, policies).violations {
+    own = found.filter(v => v.attempt == violation.attempt)
+    match violation.problem {
+      :after_permanent_error(_) => expect own.any(v => v.problem is :after_permanent_error(_))
+      :unsafe_repeat(_) => expect own.any(v => v.problem is :unsafe_repeat(_))
+      :ignored_hint(_, _) => expect own.any(v => v.problem is :ignored_hint(_, _))
+      else => {}
+    }
   }
 }
 
