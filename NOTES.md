@@ -25,7 +25,7 @@
 - A hint binds later attempts at the same operation, and not the client's other work, since the log doesn't name servers. It lengthens the longest wait by as much as remains of it, and never shortens the shortest.
 - An operation is unsafe if any of its attempts says so. Repeating a safe one after a success is just another retry.
 - Work is held to the first of its ancestors to give up, however far above it that is.
-- If an attempt's parents loop, it's only compared with the other attempts of its own call.
+- An attempt that's in a circle of parents isn't held to any caller, since one of the circle's links is false. Work below a circle is held to its ancestors as far as the first one in it.
 - A repeated id is refused even if the two attempts are identical.
 - The worst case is for one operation, with no tolerance. A layer's deadline lowers it if the shortest waits don't all fit. A caller's deadline doesn't lower it for the layers below, so it may be higher than any real run.
 - A group in step is within one layer, and first attempts don't count toward it. It has to be at least half of the calls that went on from its previous wave. If it has only just split from a larger crowd, it has to be twice the usual size, or stay together for one more wave.

@@ -27,7 +27,7 @@ pub fn outlived_callers(
     prove every caller in 0..log.size {
       gave_up_above(log, at, caller)
         == (links[at] is :parent(up)
-          and ancestries[at] is :ends(_, _)
+          and ancestry.depth_of(ancestries[at]) > 0
           and ((up == caller and log[up].outcome is not :success)
             or gave_up_above(log, up, caller)))
     } by {

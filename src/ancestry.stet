@@ -1,13 +1,22 @@
 // Follows each attempt's chain of parents to its end. Attempts are just positions in the log here.
 import ./attempts { Attempt }
-import ./terms { is_ancestor, is_ancestor_within, parent_of, top_of, top_within }
+import ./terms {
+  is_ancestor, is_ancestor_within, is_in_circle, leads_to, parent_of, top_of, top_within,
+}
 
 part proofs/ancestry
 
 pub type Link = no_parent | missing_parent | parent(Size)
 
-// A chain ends at `top`, after `depth` links, or else goes round in a circle.
-pub type Ancestry = ends(top: Size, depth: Size) | loops
+// After `depth` links, a chain ends at `top`, or else reaches a circle.
+pub type Ancestry = ends(top: Size, depth: Size) | loops(depth: Size)
+
+fn Ancestry.one_lower(self) -> Ancestry {
+  match self {
+    :ends(top, depth) => :ends(top, depth + 1)
+    :loops(depth) => :loops(depth + 1)
+  }
+}
 
 // Takes linear time, however long the chains are and whatever their order.
 pub fn trace_all(links: [Link]) -> List<Ancestry> {
@@ -17,8 +26,10 @@ pub fn trace_all(links: [Link]) -> List<Ancestry> {
 
   claim result.size == links.size
   claim every at in 0..links.size { follows_link(links, result, at) }
+  claim has_plain_circles(links, result)
 
-  var found = List.filled(links.size, Ancestry.loops), is_seen = List.filled(links.size, false)
+  var found = List.filled_by(links.size, at => Ancestry.ends(at, 0))
+  var is_seen = List.filled(links.size, false)
   for start in 0..links.size {
     invariant every at in 0..start { is_seen[at] }
     invariant is_settled(links, found, is_seen)  // Whatever has been seen has its final answer.
@@ -29,9 +40,9 @@ pub fn trace_all(links: [Link]) -> List<Ancestry> {
   found
 }
 
-// A chain that loops has no top to work down from, so its links aren't used.
+// A circle has no top to work down from, so its own links aren't used.
 pub fn parent_in_chain(link: Link, ancestry: Ancestry) -> Size? {
-  if link is :parent(up) and ancestry is :ends(_, _) { up } else { none }
+  if link is :parent(up) and depth_of(ancestry) > 0 { up } else { none }
 }
 
 // Returns every position, with each one after its `parent_in_chain`.
@@ -39,7 +50,7 @@ pub fn parents_first(ancestries: [Ancestry]) -> List<Size> {
   claim is_parents_first(ancestries, result)
 
   var order = List<Size>.filled_by(ancestries.size, at => at)
-  order.sort_by_int(at => if ancestries[at] is :ends(_, depth) { depth } else { 0 })
+  order.sort_by_int(at => depth_of(ancestries[at]))
   order
 }
 
@@ -55,12 +66,14 @@ pub spec fn is_parents_first(ancestries: [Ancestry], order: [Size]) -> Bool {
     }
 }
 
-pub spec fn depth_of(ancestry: Ancestry) -> Int {
-  if ancestry is :ends(_, depth) { depth } else { 0 }
+pub fn depth_of(ancestry: Ancestry) -> Size {
+  match ancestry {
+    :ends(_, depth) | :loops(depth) => depth
+  }
 }
 
 // Climbs from `start` to an attempt that was seen before or has no parent, and then passes its
-// ancestry back down. If the climb meets itself, what's passed down is the initial `loops`.
+// ancestry back down.
 fn trace_one(links: [Link], start: Size, edit found: [Ancestry], edit is_seen: [Bool]) {
   require found.size == links.size, is_seen.size == links.size, start < links.size
   proved require every link in links {
@@ -78,48 +91,48 @@ fn trace_one(links: [Link], start: Size, edit found: [Ancestry], edit is_seen: [
     decreases is_seen.count(seen => not seen)
     invariant at < links.size and (is_seen[start] or at == start)
     invariant every i in 0..links.size { is_seen[i] == ((old is_seen)[i] or path.has(i)) }
+    invariant is_climb(links, path, at) and every i in path { not (old is_seen)[i] }
 
     is_seen[at] = true
-    :parent(up) = links[at] else {
-      found[at] = :ends(at, 0)
-      break
-    }
-
+    :parent(up) = links[at] else break
     path.push(at)
     at = up
   }
 
-  while found[at] is :ends(top, depth) and path.pop() is some(child) {
-    decreases path.size
-    invariant is_climb(links, path, at)
-    invariant every i in path {
-      i < links.size and is_seen[i] and not (old is_seen)[i] and found[i] is :loops
-    }
-
-    invariant every i in 0..links.size {
-      if not is_seen[i] {
-        found[i] is :loops
-      } else if not path.has(i) {
-        follows_link(links, found, i)
+  // If the climb met itself, all that it passed since then is a circle.
+  if path.find(at) is some(first) {
+    circle = path.split_off(first)
+    spec before = found
+    for k, member in circle {
+      invariant every i in 0..links.size {
+        found[i] == if any j in 0..k { circle[j] == i } { Ancestry.loops(0) } else { before[i] }
       }
-    }
 
-    invariant every i in 0..links.size {
-      if is_seen[i] and not (old is_seen)[i] and not path.has(i) { found[i] is :ends(_, _) }
+      found[member] = :loops(0)
     }
+  }
 
-    found[child] = :ends(top, depth + 1)
+  while path.pop() is some(child) {
+    decreases path.size
+    invariant at < links.size and is_seen[at] and not path.has(at)
+    invariant is_climb(links, path, at) and every i in path { is_seen[i] }
+    invariant is_settled_except(links, found, is_seen, path)
+
+    found[child] = found[at].one_lower()
     at = child
   }
 }
 
 // The links and the ancestries say what the log does.
 pub spec fn is_traced(log: [Attempt], links: [Link], found: [Ancestry]) -> Bool {
-  links.size == log.size and found.size == log.size and every at in 0..log.size {
-    is_link_of(log, at, links[at])
-      and follows_link(links, found, at)
-      and is_ancestry_of(log, at, found[at])
-  }
+  links.size == log.size
+    and found.size == log.size
+    and has_plain_circles(links, found)
+    and every at in 0..log.size {
+      is_link_of(log, at, links[at])
+        and follows_link(links, found, at)
+        and is_ancestry_of(log, at, found[at])
+    }
 }
 
 pub spec fn is_link_of(log: [Attempt], at: Int, link: Link) -> Bool {
@@ -131,28 +144,43 @@ pub spec fn is_link_of(log: [Attempt], at: Int, link: Link) -> Bool {
 }
 
 pub spec fn is_ancestry_of(log: [Attempt], at: Int, ancestry: Ancestry) -> Bool {
-  match ancestry {
-    :ends(top, depth) => top_of(log, at) == top and depth < log.size
-    :loops => top_of(log, at) is none
+  depth_of(ancestry) < log.size and match ancestry {
+    :ends(top, _) => top_of(log, at) == top and not is_in_circle(log, at)
+    :loops(depth) => top_of(log, at) is none and is_in_circle(log, at) == (depth == 0)
   }
 }
 
-// An attempt with no parent in the log is its own top, and any other is one below its parent.
-// Depths aren't negative, so this leaves only one answer for each attempt.
+// An attempt with no parent in the log is its own top, and any other is one below its parent,
+// unless they're both in a circle.
 pub spec fn follows_link(links: [Link], found: [Ancestry], at: Int) -> Bool {
   :parent(up) = links[at] else return found[at] is :ends(top, depth) and top == at and depth == 0
   match found[up] {
     :ends(top, depth) => found[at] is :ends(same, below) and same == top and below == depth + 1
-    :loops => found[at] is :loops
+    :loops(depth) => found[at] is :loops(below) and (below == depth + 1 or below == depth == 0)
+  }
+}
+
+// No two attempts in circles share a parent, so one that hangs below a circle can't pass as part of
+// it.
+pub spec fn has_plain_circles(links: [Link], found: [Ancestry]) -> Bool {
+  every a in 0..links.size {
+    every b in 0..links.size {
+      if found[a] is :loops(0) and found[b] is :loops(0) and links[a] == links[b] { a == b }
+    }
   }
 }
 
 spec fn is_settled(links: [Link], found: [Ancestry], is_seen: [Bool]) -> Bool {
-  every at in 0..links.size {
-    if is_seen[at] {
-      follows_link(links, found, at) and if links[at] is :parent(up) { is_seen[up] }
+  is_settled_except(links, found, is_seen, [])
+}
+
+spec fn is_settled_except(links: [Link], found: [Ancestry], is_seen: [Bool], path: [Size]) -> Bool {
+  has_plain_circles(links, found) and every at in 0..links.size {
+    if is_seen[at] and not path.has(at) {
+      follows_link(links, found, at)
+        and if links[at] is :parent(up) { is_seen[up] and not path.has(up) }
     } else {
-      found[at] is :loops
+      found[at] is :ends(top, 0) and top == at
     }
   }
 }

@@ -9,7 +9,7 @@ test "chains end at a top, in any order, unless they loop" {
     :parent(6),
   ]
   expect trace_all(links)
-    == [:ends(1, 2), :ends(1, 0), :ends(1, 1), :ends(3, 0), :ends(3, 1), :loops, :loops]
+    == [:ends(1, 2), :ends(1, 0), :ends(1, 1), :ends(3, 0), :ends(3, 1), :loops(1), :loops(0)]
 }
 
 test "a very long chain needs no stack" {

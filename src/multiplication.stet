@@ -37,13 +37,15 @@ pub fn measure(grouped: [Operation], declared: [Policy]) -> List<LayerLoad> {
   for index, operation in grouped {
     invariant bounds.size == index and by_layer.size == declared.size
     invariant if are_permitted(grouped, declared) {
-      every i in 0..index { allows(bounds[i], grouped[i].attempts.size) }
+      every i in 0..index {
+        grouped[i].is_orphan or allows(bounds[i], grouped[i].attempts.size)
+      }
     }
 
     invariant every i in 0..index { grouped[i].is_orphan or by_layer[grouped[i].layer].has(i) }
 
     above = if operation.caller is some(caller) { bounds[caller] } else { Bound.at_most(1) }
-    proof if are_permitted(grouped, declared) {
+    proof if are_permitted(grouped, declared) and not operation.is_orphan {
       prove is_permitted(grouped, declared, index)
       prove every call in operation.calls { allows(per_call[operation.layer], call.size) }
       product_allows(above, per_call[operation.layer], operation.calls, operation.attempts.size)
@@ -117,9 +119,11 @@ pub spec fn is_permitted(grouped: [Operation], declared: [Policy], index: Int) -
   operation.attempts.size <= operation.calls.sum(call => call.size)
     and (every call in operation.calls { call.size >= 1 and permits(policy, call.size) })
     and if operation.caller is some(caller) {
-      caller < index and operation.calls.size <= grouped[caller].attempts.size
+      caller < index
+        and not grouped[caller].is_orphan
+        and operation.calls.size <= grouped[caller].attempts.size
     } else {
-      operation.calls.size <= 1
+      operation.is_orphan or operation.calls.size <= 1
     }
 }
 

@@ -17,15 +17,16 @@ part proofs/operations
 // they ended, and then the log's order.
 pub data Operation {
   layer: Size,
-  caller: Size?,  // The operation that this one serves, which is earlier in the list.
+  // The operation that this one serves, which is earlier in the list. An orphan isn't given one.
+  caller: Size?,
   is_orphan: Bool,
   attempts: List<Size>,
   calls: List<List<Size>>,
 }
 
 // What an operation's name is unique within. An attempt has only its parent's id to go by if that
-// parent is missing or its parents loop.
-type Scope = client(Str) | operation(Size) | parent_id(Str)
+// parent is missing.
+type Scope = client(Str) | operation(leader: Size) | parent_id(Str)
 
 pub fn group(
   log: [Attempt],
@@ -73,72 +74,120 @@ fn gather(
 
   claim has_callers(log, result)
 
-  var operations = List<Operation>(), by_name = Map<(Scope, Size, Str), Size>()
-  var operation_of = List<Size>.filled(log.size, 0)
   order = ancestry.parents_first(ancestries)
-
-  // For the proof: which attempts have been placed, and each operation's key in `by_name`.
-  spec var is_done = range_list(0, log.size).map(_ => false)
-  spec var names: List<(Scope, Size, Str)> = []
+  leaders = find_leaders(log, layers, links, ancestries, order)
+  var operations = List<Operation>(), led_by = List<Size?>.filled(log.size, none)
   for k, at in order {
-    invariant is_done.size == log.size
-      and operation_of.size == log.size
-      and names.size == operations.size
-    invariant every j in 0..order.size { is_done[order[j]] == (j < k) }
-    invariant every name, index in by_name { index < names.size and names[index] == name }
-    invariant every index, name in names { by_name.get(name) == index }
-    invariant every i in 0..log.size {
-      if is_done[i] {
-        operation_of[i] < operations.size
-          and operations[operation_of[i]].attempts.has(i)
-          and (if links[i] is :parent(up) and ancestries[i] is :ends(_, _) { is_done[up] })
-          and is_named(log, layers, links, ancestries, operation_of, i, names[operation_of[i]])
+    invariant led_by.size == log.size
+    invariant every leader, found in led_by {
+      if found is some(index) {
+        index < operations.size and leaders[operations[index].attempts[0]] == leader
       }
+    }
+
+    invariant every j in 0..k {
+      led_by[leaders[order[j]]] is some(index) and operations[index].attempts.has(order[j])
     }
 
     invariant every index, operation in operations {
       operation.attempts.size > 0
-        and operation.layer == names[index].1
         and operation.attempts.all_distinct(i => i)
         and every i in operation.attempts {
-          i < log.size and is_done[i] and operation_of[i] == index
+          i < log.size
+            and (any j in 0..k { order[j] == i })
+            and led_by[leaders[i]] == index
+            and operation.layer == layers[i]
         }
     }
 
-    invariant every index in 0..operations.size { is_in_scope(operations, index, names[index].0) }
+    invariant every index in 0..operations.size { first_has_caller(log, operations, index) }
 
     proof ancestry.parent_comes_first(log, links, ancestries, order, k)
-    caller = ancestry.parent_in_chain(links[at], ancestries[at]).map(up => operation_of[up])
-    scope = scope_of(log[at], caller)
-    index = by_name.get_or_insert((scope, layers[at], log[at].operation[..]), operations.size)
-    if index == operations.size {
-      is_orphan = match scope {
-        :client(_) => false
-        :operation(above) => operations[above].is_orphan
-        :parent_id(_) => true
-      }
-
-      operations.push(Operation { layer: layers[at], caller, is_orphan, attempts: [], calls: [] })
-      spec names = names + [(scope, layers[at], log[at].operation[..])]
+    if led_by[leaders[at]] is some(index) {
+      operations[index].attempts.push(at)
+      continue
     }
 
-    operation_of[at] = index
-    operations[index].attempts.push(at)
-    spec is_done = is_done.with_item_at(at, true)
+    is_orphan = not (ancestries[at] is :ends(top, _) and links[top] is :no_parent)
+    caller = if links[at] is :parent(up) and not is_orphan { led_by[leaders[up]] } else { none }
+    prove is_orphan == not has_request(log, at)
+    prove if links[at] is :parent(up) and not is_orphan {
+      caller is some(above) and above < operations.size and operations[above].attempts.has(up)
+    }
+
+    led_by[leaders[at]] = operations.size
+    operations.push(Operation { layer: layers[at], caller, is_orphan, attempts: [at], calls: [] })
   }
 
-  prove every at in 0..log.size { order.has(at) and is_done[at] }
-  prove is_numbered(log, layers, links, ancestries, operation_of, names)
-  prove every a in 0..log.size {
-    every b in 0..log.size {
-      same_operation(log, a, b) == (operation_of[a] == operation_of[b])
-    }
+  prove every at in 0..log.size {
+    order.has(at) and led_by[leaders[at]] is some(index) and operations[index].attempts.has(at)
+  }
+
+  prove every operation in operations { is_whole_operation(log, operation.attempts) }
+  prove every index, operation in operations {
+    every at in operation.attempts { has_caller(log, operations, index, at) }
   } by {
-    numbers_match(log, layers, links, ancestries, operation_of, names, a, b)
+    callers_match(log, links, ancestries, leaders, operations, index, at)
   }
 
-  proof callers_match(log, layers, links, ancestries, operation_of, names, operations)
   operations
+}
+
+// For each attempt, returns the one that stands for its operation, which is the first in `order`.
+//
+// Only an attempt in a circle can come before its parent. No two attempts in circles are at one
+// operation, so that parent already has its final leader, which is itself.
+fn find_leaders(
+  log: [Attempt],
+  layers: [Size],
+  links: [Link],
+  ancestries: [Ancestry],
+  order: [Size],
+) -> List<Size> {
+  proved require is_traced(log, links, ancestries), numbers_layers(log, layers)
+  proved require is_parents_first(ancestries, order)
+  claim is_led(log, links, ancestries, result) and every leader in result { leader < log.size }
+  claim every a in 0..log.size {
+    every b in 0..log.size { same_operation(log, a, b) == (result[a] == result[b]) }
+  }
+
+  var leaders = List<Size>.filled_by(log.size, at => at), by_name = Map<(Scope, Size, Str), Size>()
+
+  // For the proof: the key in `by_name` of each attempt that has been placed.
+  spec var names: List<(Scope, Size, Str)?> = range_list(0, log.size).map(_ => none)
+  for k, at in order {
+    invariant leaders.size == log.size and names.size == log.size
+    invariant every j in 0..order.size { (names[order[j]] is none) == (j >= k) }
+    invariant every name, leader in by_name { leader < log.size and names[leader] == name }
+    invariant every i in 0..log.size {
+      if names[i] is none or ancestries[i] is :loops(0) { leaders[i] == i }
+    }
+
+    invariant every i in 0..log.size {
+      if names[i] is some(name) {
+        by_name.get(name) == leaders[i]
+          and is_named(log, layers, links, leaders, i, name)
+          and if links[i] is :parent(up) { names[up] is not none or ancestries[up] is :loops(0) }
+      }
+    }
+
+    proof ancestry.parent_comes_first(log, links, ancestries, order, k)
+    caller = if links[at] is :parent(up) { some(leaders[up]) } else { none }
+    name = (scope_of(log[at], caller), layers[at], log[at].operation[..])
+    leaders[at] = by_name.get_or_insert(name, at)
+    prove order.has(leaders[at]) and depth_of(ancestries[leaders[at]]) <= depth_of(ancestries[at])
+    spec names = names.with_item_at(at, name)
+  }
+
+  prove every at in 0..log.size { order.has(at) and names[at] is not none }
+  prove is_led(log, links, ancestries, leaders)
+  prove every a in 0..log.size {
+    every b in 0..log.size { same_operation(log, a, b) == (leaders[a] == leaders[b]) }
+  } by {
+    leaders_match(log, links, ancestries, leaders, a, b, log.size)
+  }
+
+  leaders
 }
 
 fn put_in_order(log: [Attempt], edit attempts: [Size]) {
@@ -236,13 +285,15 @@ pub spec fn has_callers(log: [Attempt], grouped: [Operation]) -> Bool {
   }
 }
 
-// The attempt's parent is in its operation's caller. An operation with no caller is just one call.
+// The attempt's parent is in its operation's caller. An original request is just one call.
 pub spec fn has_caller(log: [Attempt], grouped: [Operation], index: Int, at: Size) -> Bool {
   operation = grouped.get(index) else return false
   operation.is_orphan == not has_request(log, at)
     and if operation.caller is some(caller) {
-      caller < index and any up in grouped[caller].attempts { parent_of(log, at) == up }
+      caller < index
+        and not grouped[caller].is_orphan
+        and any up in grouped[caller].attempts { parent_of(log, at) == up }
     } else {
-      every other in operation.attempts { same_call(log, at, other) }
+      operation.is_orphan or every other in operation.attempts { same_call(log, at, other) }
     }
 }

@@ -111,8 +111,8 @@ pub spec fn same_work(log: [Attempt], a: Int, b: Int) -> Bool {
     and log[a].operation == log[b].operation
 }
 
-// It's the attempt's parent, or its parent's parent, and so on. That stops at the first attempt in a
-// circle, since one of a circle's links is false and the log doesn't say which.
+// It's the attempt's parent, or its parent's parent, and so on. That stops at the first attempt in
+// a circle, since one of a circle's links is false and the log doesn't say which.
 pub spec fn is_ancestor(log: [Attempt], above: Int, at: Int) -> Bool {
   opaque
 

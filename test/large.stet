@@ -77,6 +77,19 @@ fn main() {
 
   confirm(circle.orphans.size == size)
 
+  // Each attempt in the tail repeats the one that's as far below attempt 0 in the circle. The two
+  // just below it are one call, and overlap.
+  tailed = timed("a circle with a tail", List.filled_by(size, n => {
+    Attempt {
+      ..attempt("{n}", 0, 0, 1),
+      parent: if (n + 1) % (size / 2) == 0 { "0" } else { "{n + 1}" },
+    }
+  }))
+
+  confirm(tailed.orphans.size == size and tailed.violations.size == size / 2 + 1)
+  confirm(tailed.violations.count(found => found.problem is :unsafe_repeat(_)) == size / 2)
+  confirm(tailed.violations.count(found => found.problem is :wait_too_short(_, _)) == 1)
+
   for clients in [3, size / 3] {
     herd = timed("a herd of {clients}", List.filled_by(size, n => {
       attempt("{n}", n % clients, n / clients * 100, n / clients * 100)

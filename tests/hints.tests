@@ -63,7 +63,12 @@ test "it does so even when the parents loop" {
     under("a1", "db", asking(1s, tried("d1", 1, 9))),
     under("a1", "app", tried("a2", 20, 30)),
     under("a2", "db", tried("d2", 21, 29)),
-  ]) == [("d2", :ignored_hint("d1", 988ms))]
+  ])
+    == [
+      ("a2", :outlived_caller("a1", 20ms)),
+      ("d2", :ignored_hint("d1", 988ms)),
+      ("d2", :outlived_caller("a1", 19ms)),
+    ]
 }
 
 test "a hint that outlasts the calendar is still exact" {

@@ -74,7 +74,11 @@ test "the same operation for another request isn't a repeat" {
 test "orphans are flagged too" {
   parent = each("lost", "c1")
   log = [under(parent, "db", charge("c1", 2, 8, :unknown)), under(parent, "db", charge("c2", 8, 9))]
-  expect problems(log) == [("c2", :unsafe_repeat("c1"))]
+  if parent == "lost" {
+    expect problems(log) == [("c2", :unsafe_repeat("c1"))]
+  } else {
+    expect problems(log) == [("c2", :unsafe_repeat("c1")), ("c2", :outlived_caller("c1", 1ms))]
+  }
 }
 
 // The api retries, below an attempt that has itself or one of its own descendants as its parent.

@@ -8,13 +8,17 @@ pub proof fn links_give_tops(log: [Attempt], links: [Link], found: [Ancestry]) {
   prove every at in 0..log.size { is_ancestry_of(log, at, found[at]) } by {
     depth_is_below_size(log, links, found, at)
     top_within_depth(log, links, found, at, log.size)
+    circles_match(log, links, found, at)
   }
 }
 
 pub spec fn is_linked(log: [Attempt], links: [Link], found: [Ancestry]) -> Bool {
-  links.size == log.size and found.size == log.size and every at in 0..log.size {
-    is_link_of(log, at, links[at]) and follows_link(links, found, at)
-  }
+  links.size == log.size
+    and found.size == log.size
+    and has_plain_circles(links, found)
+    and every at in 0..log.size {
+      is_link_of(log, at, links[at]) and follows_link(links, found, at)
+    }
 }
 
 proof fn top_within_depth(log: [Attempt], links: [Link], found: [Ancestry], at: Int, most: Int) {
@@ -32,21 +36,88 @@ proof fn top_within_depth(log: [Attempt], links: [Link], found: [Ancestry], at: 
 // A chain has a different attempt at each depth.
 proof fn depth_is_below_size(log: [Attempt], links: [Link], found: [Ancestry], at: Int) {
   require is_linked(log, links, found), 0 <= at < log.size
-  claim if found[at] is :ends(_, depth) { depth < log.size }
+  claim depth_of(found[at]) < log.size
 
-  if found[at] is :ends(_, depth) {
-    pigeonhole_in_range(chain_to(log, links, found, at, depth), i => i, 0, log.size)
-  }
+  pigeonhole_in_range(chain_to(log, links, found, at, depth_of(found[at])), i => i, 0, log.size)
 }
 
 spec fn chain_to(log: [Attempt], links: [Link], found: [Ancestry], at: Int, depth: Int) -> [Int] {
   require is_linked(log, links, found), 0 <= at < log.size
-  require found[at] is :ends(_, own) and own == depth
+  require depth_of(found[at]) == depth
   decreases depth
   claim result.size == depth + 1
-  claim every k, i in result { 0 <= i < log.size and found[i] is :ends(_, own) and own == k }
+  claim every k, i in result { 0 <= i < log.size and depth_of(found[i]) == k }
 
-  if links[at] is :parent(up) { chain_to(log, links, found, up, depth - 1) + [at] } else { [at] }
+  if links[at] is :parent(up) and depth > 0 {
+    chain_to(log, links, found, up, depth - 1) + [at]
+  } else {
+    [at]
+  }
+}
+
+// A climb that never came back to an attempt in a circle would meet more attempts than the log has.
+proof fn circles_match(log: [Attempt], links: [Link], found: [Ancestry], at: Int) {
+  require is_linked(log, links, found), 0 <= at < log.size
+  claim is_in_circle(log, at) == (found[at] is :loops(0))
+
+  depth_falls(log, links, found, at, at, log.size)
+  if found[at] is :loops(0) and not leads_to(log, at, at, log.size) {
+    steps = round_from(log, links, found, at, log.size)
+    prove every k in 0..steps.size {
+      every j in 0..k { steps[j] != steps[k] }
+    } by {
+      first_repeats_first(links, found, steps, j, k)
+    }
+
+    pigeonhole_in_range(steps, i => i, 0, log.size)
+  }
+}
+
+proof fn depth_falls(
+  log: [Attempt],
+  links: [Link],
+  found: [Ancestry],
+  from: Int,
+  to: Int,
+  most: Int,
+) {
+  require is_linked(log, links, found), 0 <= from < log.size, 0 <= to < log.size
+  decreases most
+  claim if leads_to(log, from, to, most) {
+    found[to] is :loops(0) or depth_of(found[to]) < depth_of(found[from])
+  }
+
+  if links[from] is :parent(up) and most > 0 { depth_falls(log, links, found, up, to, most - 1) }
+}
+
+// An attempt in a circle, and the next `count` above it.
+spec fn round_from(log: [Attempt], links: [Link], found: [Ancestry], at: Int, count: Int) -> [Int] {
+  require is_linked(log, links, found), 0 <= at < log.size, found[at] is :loops(0), count >= 0
+  decreases count
+  claim result.size == count + 1 and result[0] == at and goes_round(links, found, result)
+  claim every k in 1..result.size { leads_to(log, at, result[k], count) }
+
+  if links[at] is :parent(up) and count > 0 {
+    [at] + round_from(log, links, found, up, count - 1)
+  } else {
+    [at]
+  }
+}
+
+spec fn goes_round(links: [Link], found: [Ancestry], steps: [Int]) -> Bool {
+  links.size == found.size and every k, at in steps {
+    0 <= at < links.size
+      and found[at] is :loops(0)
+      and if k + 1 < steps.size { links[at] is :parent(up) and up == steps[k + 1] }
+  }
+}
+
+proof fn first_repeats_first(links: [Link], found: [Ancestry], steps: [Int], j: Int, k: Int) {
+  require goes_round(links, found, steps), has_plain_circles(links, found), 0 <= j < k < steps.size
+  decreases j
+  claim if steps[j] == steps[k] { steps[0] == steps[k - j] }
+
+  if j > 0 { first_repeats_first(links, found, steps, j - 1, k - 1) }
 }
 
 // An attempt's ancestors are its parent and that parent's ancestors.
@@ -54,10 +125,10 @@ pub proof fn ancestors_step(log: [Attempt], links: [Link], found: [Ancestry], ab
   require is_traced(log, links, found), 0 <= at < log.size
   claim is_ancestor(log, above, at)
     == (links[at] is :parent(up)
-      and found[at] is :ends(_, _)
+      and depth_of(found[at]) > 0
       and (up == above or is_ancestor(log, above, up)))
 
-  if links[at] is :parent(up) and found[at] is :ends(_, _) {
+  if links[at] is :parent(up) and depth_of(found[at]) > 0 {
     depth_is_enough(log, links, found, above, up, log.size - 1)
   }
 }
@@ -71,11 +142,13 @@ proof fn depth_is_enough(
   most: Int,
 ) {
   require is_traced(log, links, found), 0 <= at < log.size
-  require found[at] is :ends(_, depth) and depth <= most
+  require depth_of(found[at]) <= most
   decreases most
   claim is_ancestor_within(log, above, at, most) == is_ancestor_within(log, above, at, most + 1)
 
-  if links[at] is :parent(up) { depth_is_enough(log, links, found, above, up, most - 1) }
+  if links[at] is :parent(up) and depth_of(found[at]) > 0 {
+    depth_is_enough(log, links, found, above, up, most - 1)
+  }
 }
 
 // When an attempt is reached in that order, its parent already has been.
@@ -87,7 +160,7 @@ pub proof fn parent_comes_first(
   k: Int,
 ) {
   require is_traced(log, links, found), is_parents_first(found, order), 0 <= k < order.size
-  claim if links[order[k]] is :parent(up) and found[order[k]] is :ends(_, _) {
+  claim if links[order[k]] is :parent(up) and depth_of(found[order[k]]) > 0 {
     any j in 0..k { order[j] == up }
   }
 

@@ -1,19 +1,18 @@
 part of operations
 
-// This is the key that `gather` looks an attempt's operation up by.
+// This is the key that `find_leaders` looks an attempt's operation up by.
 spec fn is_named(
   log: [Attempt],
   layers: [Size],
   links: [Link],
-  ancestries: [Ancestry],
-  operation_of: [Size],
+  leaders: [Size],
   at: Int,
   name: (Scope, Size, Str),
 ) -> Bool {
   name.1 == layers[at]
     and name.2 == log[at].operation
-    and if links[at] is :parent(up) and ancestries[at] is :ends(_, _) {
-      name.0 is :operation(above) and above == operation_of[up]
+    and if links[at] is :parent(up) {
+      name.0 is :operation(above) and above == leaders[up]
     } else if log[at].parent is some(id) {
       name.0 is :parent_id(same) and same == id
     } else {
@@ -21,71 +20,40 @@ spec fn is_named(
     }
 }
 
-spec fn is_numbered(
-  log: [Attempt],
-  layers: [Size],
-  links: [Link],
-  ancestries: [Ancestry],
-  operation_of: [Size],
-  names: [(Scope, Size, Str)],
-) -> Bool {
+spec fn is_led(log: [Attempt], links: [Link], ancestries: [Ancestry], leaders: [Size]) -> Bool {
   is_traced(log, links, ancestries)
-    and numbers_layers(log, layers)
-    and operation_of.size == log.size
-    and names.all_distinct(name => name)
-    and every at in 0..log.size {
-      operation_of[at] < names.size
-        and is_named(log, layers, links, ancestries, operation_of, at, names[operation_of[at]])
+    and leaders.size == log.size
+    and (every at in 0..log.size {
+      if ancestries[at] is :loops(0) { leaders[at] == at }
+    })
+    and every a in 0..log.size {
+      every b in 0..log.size {
+        (leaders[a] == leaders[b])
+          == if links[a] is :parent(above_a) and links[b] is :parent(above_b) {
+            terms.same_work(log, a, b) and leaders[above_a] == leaders[above_b]
+          } else {
+            same_call(log, a, b)
+          }
+      }
     }
 }
 
-proof fn numbers_match(
+proof fn leaders_match(
   log: [Attempt],
-  layers: [Size],
   links: [Link],
   ancestries: [Ancestry],
-  operation_of: [Size],
-  names: [(Scope, Size, Str)],
-  a: Int,
-  b: Int,
-) {
-  require is_numbered(log, layers, links, ancestries, operation_of, names)
-  require 0 <= a < log.size, 0 <= b < log.size
-  claim same_operation(log, a, b) == (operation_of[a] == operation_of[b])
-
-  numbers_match_within(log, layers, links, ancestries, operation_of, names, a, b, log.size)
-}
-
-proof fn numbers_match_within(
-  log: [Attempt],
-  layers: [Size],
-  links: [Link],
-  ancestries: [Ancestry],
-  operation_of: [Size],
-  names: [(Scope, Size, Str)],
+  leaders: [Size],
   a: Int,
   b: Int,
   most: Int,
 ) {
-  require is_numbered(log, layers, links, ancestries, operation_of, names)
-  require 0 <= a < log.size, 0 <= b < log.size, depth_of(ancestries[a]) <= most
+  require is_led(log, links, ancestries, leaders), 0 <= a < log.size, 0 <= b < log.size
+  require depth_of(ancestries[a]) <= most, depth_of(ancestries[b]) <= most
   decreases most
-  claim same_operation_within(log, a, b, most) == (operation_of[a] == operation_of[b])
+  claim same_operation_within(log, a, b, most) == (leaders[a] == leaders[b])
 
-  if ancestries[a] is :ends(_, _)
-      and links[a] is :parent(above_a)
-      and links[b] is :parent(above_b) {
-    numbers_match_within(
-      log,
-      layers,
-      links,
-      ancestries,
-      operation_of,
-      names,
-      above_a,
-      above_b,
-      most - 1,
-    )
+  if most > 0 and links[a] is :parent(above_a) and links[b] is :parent(above_b) {
+    leaders_match(log, links, ancestries, leaders, above_a, above_b, most - 1)
   }
 }
 
@@ -165,62 +133,75 @@ pub proof fn has_one_previous(log: [Attempt], grouped: [Operation], at: Int, pre
   }
 }
 
-spec fn is_in_scope(operations: [Operation], index: Int, scope: Scope) -> Bool {
+// The operation's caller, and whether it's an orphan, are right for its first attempt.
+spec fn first_has_caller(log: [Attempt], operations: [Operation], index: Int) -> Bool {
   operation = operations.get(index) else return false
-  match scope {
-    :client(_) => operation.caller is none and not operation.is_orphan
-    :operation(above) => operation.caller == above
-      and above < index
-      and operation.is_orphan == operations[above].is_orphan
-    :parent_id(_) => operation.caller is none and operation.is_orphan
-  }
+  first = operation.attempts.first() else return false
+  operation.is_orphan == not has_request(log, first)
+    and if operation.caller is some(caller) {
+      not operation.is_orphan
+        and caller < index
+        and any up in operations[caller].attempts { parent_of(log, first) == up }
+    } else {
+      operation.is_orphan or log.get(first)?.parent is none
+    }
 }
 
+// Then they're right for its other attempts too.
 proof fn callers_match(
   log: [Attempt],
-  layers: [Size],
   links: [Link],
   ancestries: [Ancestry],
-  operation_of: [Size],
-  names: [(Scope, Size, Str)],
+  leaders: [Size],
   operations: [Operation],
+  index: Int,
+  at: Size,
 ) {
-  require is_numbered(log, layers, links, ancestries, operation_of, names),
-    operations.size == names.size
-  require every index in 0..operations.size { is_in_scope(operations, index, names[index].0) }
-  require every at in 0..log.size { operations[operation_of[at]].attempts.has(at) }
-  require every index, operation in operations {
-    every at in operation.attempts { at < log.size and operation_of[at] == index }
+  require is_led(log, links, ancestries, leaders),
+    0 <= index < operations.size,
+    operations[index].attempts.has(at)
+  require every i, operation in operations {
+    is_whole_operation(log, operation.attempts) and first_has_caller(log, operations, i)
   }
 
-  claim has_callers(log, operations)
+  claim has_caller(log, operations, index, at)
 
-  prove every index, operation in operations {
-    every at in operation.attempts { has_caller(log, operations, index, at) }
+  prove every a in 0..log.size {
+    every b in 0..log.size {
+      same_operation(log, a, b) == (leaders[a] == leaders[b])
+        and if leaders[a] == leaders[b] { has_request(log, a) == has_request(log, b) }
+    }
   } by {
-    orphans_match(log, layers, links, ancestries, operation_of, names, operations, at)
+    leaders_match(log, links, ancestries, leaders, a, b, log.size)
+    orphans_match(log, links, ancestries, a, b, log.size)
+  }
+
+  first = operations[index].attempts[0]
+  prove leaders[at] == leaders[first] and first_has_caller(log, operations, index)
+  if operations[index].caller is some(caller) and links[first] is :parent(up) {
+    prove has_request(log, up) and operations[caller].attempts.has(up)
+    prove leaders[up] == leaders[operations[caller].attempts[0]]
+      and first_has_caller(log, operations, caller)
+    prove links[at] is :parent(own)
+      and leaders[own] == leaders[up]
+      and operations[caller].attempts.has(own)
   }
 }
 
 proof fn orphans_match(
   log: [Attempt],
-  layers: [Size],
   links: [Link],
   ancestries: [Ancestry],
-  operation_of: [Size],
-  names: [(Scope, Size, Str)],
-  operations: [Operation],
-  at: Int,
+  a: Int,
+  b: Int,
+  most: Int,
 ) {
-  require is_numbered(log, layers, links, ancestries, operation_of, names),
-    operations.size == names.size
-  require every index in 0..operations.size { is_in_scope(operations, index, names[index].0) }
-  require 0 <= at < log.size
-  decreases depth_of(ancestries[at])
-  claim operations[operation_of[at]].is_orphan == not has_request(log, at)
+  require is_traced(log, links, ancestries), 0 <= a < log.size, 0 <= b < log.size
+  decreases most
+  claim if same_operation_within(log, a, b, most) { has_request(log, a) == has_request(log, b) }
 
-  if links[at] is :parent(up) and ancestries[at] is :ends(_, _) {
-    orphans_match(log, layers, links, ancestries, operation_of, names, operations, up)
+  if most > 0 and links[a] is :parent(above_a) and links[b] is :parent(above_b) {
+    orphans_match(log, links, ancestries, above_a, above_b, most - 1)
   }
 }
 
@@ -228,9 +209,11 @@ proof fn orphans_match(
 pub proof fn calls_fit_caller(log: [Attempt], grouped: [Operation], index: Int) {
   require is_grouped(log, grouped), has_callers(log, grouped), 0 <= index < grouped.size
   claim if grouped[index].caller is some(caller) {
-    caller < index and grouped[index].calls.size <= grouped[caller].attempts.size
+    caller < index
+      and not grouped[caller].is_orphan
+      and grouped[index].calls.size <= grouped[caller].attempts.size
   } else {
-    grouped[index].calls.size <= 1
+    grouped[index].is_orphan or grouped[index].calls.size <= 1
   }
 
   operation = grouped[index]
@@ -243,7 +226,7 @@ pub proof fn calls_fit_caller(log: [Attempt], grouped: [Operation], index: Int) 
     parents = calls.map(call => parent_of(log, call.first() else 0) else 0)
 
     pigeonhole(parents, up => up, grouped[caller].attempts)
-  } else if calls.size > 1 {
+  } else if calls.size > 1 and not operation.is_orphan {
     prove same_call(log, calls[0][0], calls[1][0])
   }
 }
