@@ -45,6 +45,8 @@ pub fn measure(grouped: [Operation], declared: [Policy]) -> List<LayerLoad> {
     invariant every i in 0..index { grouped[i].is_orphan or by_layer[grouped[i].layer].has(i) }
 
     above = if operation.caller is some(caller) { bounds[caller] } else { Bound.at_most(1) }
+
+    // The caller's bound limits the number of calls, and the policy limits the size of each.
     proof if are_permitted(grouped, declared) and not operation.is_orphan {
       prove is_permitted(grouped, declared, index)
       prove every call in operation.calls { allows(per_call[operation.layer], call.size) }

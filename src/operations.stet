@@ -41,10 +41,7 @@ pub fn group(
   }
 
   var operations = gather(log, layers, links, ancestries)
-  spec gathered = operations
-  for index, edit operation in operations {
-    invariant every i in index..gathered.size { operations[i] == gathered[i] }
-
+  for edit operation in operations {
     put_in_order(log, edit operation.attempts)
     operation.calls = calls_of(log, links, operation.attempts)
   }
@@ -76,9 +73,9 @@ fn gather(
 
   order = ancestry.parents_first(ancestries)
   leaders = find_leaders(log, layers, links, ancestries, order)
-  var operations = List<Operation>(), led_by = List<Size?>.filled(log.size, none)
+  var operations = List<Operation>()
+  var led_by = List<Size?>.filled(log.size, none)  // Each leader's operation.
   for k, at in order {
-    invariant led_by.size == log.size
     invariant every leader, found in led_by {
       if found is some(index) {
         index < operations.size and leaders[operations[index].attempts[0]] == leader
@@ -110,11 +107,6 @@ fn gather(
 
     is_orphan = not (ancestries[at] is :ends(top, _) and links[top] is :no_parent)
     caller = if links[at] is :parent(up) and not is_orphan { led_by[leaders[up]] } else { none }
-    prove is_orphan == not has_request(log, at)
-    prove if links[at] is :parent(up) and not is_orphan {
-      caller is some(above) and above < operations.size and operations[above].attempts.has(up)
-    }
-
     led_by[leaders[at]] = operations.size
     operations.push(Operation { layer: layers[at], caller, is_orphan, attempts: [at], calls: [] })
   }
@@ -217,8 +209,6 @@ fn calls_of(log: [Attempt], links: [Link], attempts: [Size]) -> List<List<Size>>
 
   prove every k in 0..calls.size {
     every j in 0..k { not same_call(log, calls[j][0], calls[k][0]) }
-  } by {
-    prove links[calls[j][0]] == keys[j] and links[calls[k][0]] == keys[k]
   }
 
   calls

@@ -63,6 +63,8 @@ proof fn circles_match(log: [Attempt], links: [Link], found: [Ancestry], at: Int
   depth_falls(log, links, found, at, at, log.size)
   if found[at] is :loops(0) and not leads_to(log, at, at, log.size) {
     steps = round_from(log, links, found, at, log.size)
+
+    // No two of them share a parent, so the first to be met twice would be `at` itself.
     prove every k in 0..steps.size {
       every j in 0..k { steps[j] != steps[k] }
     } by {
