@@ -4,8 +4,11 @@
 - **Does a server's hint outrank the random range?** SPEC.md accepts any wait inside the range, and also checks requests to slow down. A wait that's inside the range but shorter than a hint is accepted as a wait, and flagged as an ignored hint.
 - **Is it a repeat when a caller's retry makes a lower layer do the same thing again?** It's taken to be one, since the card is charged twice either way. So the rules on permanent errors, unsafe operations and hints look across a caller's retries. Limits, waits and deadlines start again for each of them.
 - **What about repeating an unsafe operation that succeeded?** SPEC.md names only an unknown outcome. It's flagged too, since the harm is then certain.
-- **When has a caller given up?** It's taken to be when its attempt ends in anything but success. Work that outlives a success is a background job, and isn't flagged.
-- **Which of two attempts came first, if they have the same start and end?** It's taken to be the first in the log. A coarse clock can give two attempts one instant, and if the log then swaps them, a polite client can be accused (rule 5) or a retry missed (rules 2 and 3).
+- **When has a caller given up?** It's taken to be when its attempt ends in anything but success. Work that outlives a success is a background job, and isn't flagged for that. It's still flagged if it outlives a caller further up that gave up. The alternative is that a success frees all the work below it.
+- **Which of two attempts came first, if they have the same start and end?** It's taken to be the first in the log. A coarse clock can give two attempts one instant, and if the log then swaps them, a polite client can be accused (rule 5) or a retry missed (rules 2 and 3). That's so even if their parents' times suggest an order. The alternatives are to refuse such a log, or to flag whatever either order would.
+- **Is it the same operation if it's reached by another route?** It's taken not to be, since a name only has to be unique for its parent. So if "charge order 17" times out, and the same request then charges it through a fallback layer, nothing is flagged. The alternative is to match a layer and a name anywhere in a request, which would accuse unrelated work that shares a name such as "get".
+- **How much evidence makes a group in step?** It has to be half of the calls that went on from a wave, or else stay together for longer. So with three attempts a call, 200 clients with no jitter are missed among 5,000 with full jitter, and so are three herds of 100 that share their first wave. And since calls are counted, one client with 150 calls and no jitter can get a few of 1,000 jittered clients named with it. The alternative is to count clients, and weigh a group against what the policy's jitter would give by chance.
+- **Should a log line with `retry_after` in place of `retry_after_ms` be refused?** It's skipped like any unknown field, so that hint is never checked. Refusing it would also turn away logs that keep the raw header under that name.
 
 ## Rules that must always hold
 1. A wait inside my policy's random range is never called too short or too long.
@@ -29,6 +32,8 @@
 - A repeated id is refused even if the two attempts are identical.
 - The worst case is for one operation, with no tolerance. A layer's deadline lowers it if the shortest waits don't all fit. A caller's deadline doesn't lower it for the layers below, so it may be higher than any real run.
 - A group in step is within one layer, and first attempts don't count toward it. It has to be at least half of the calls that went on from its previous wave. If it has only just split from a larger crowd, it has to be twice the usual size, or stay together for one more wave.
+- A group's waves are linked by retries of the same calls, so clients that retry each call only once are never in step.
+- Each retry is in just one wave, and the closest retries are joined first. So an unrelated retry just outside a herd can split its wave, and hide a small herd.
 - If a call changes hands, each client's own retries of it are followed separately in finding groups.
-- A herd that's spread over more than the window, or that loses members between waves, is reported as several groups, which may overlap.
+- A herd that's spread over more than the window, or that loses members between waves, is reported as several groups, which may overlap. If its members drift apart by more than the window, as when replies take varying times, it may not be reported at all.
 - An attempt's JSON may have unknown fields, and a policy's may not. A policy with no `max_attempts` has no limit.
