@@ -1,11 +1,6 @@
 # Notes
 
 ## Open questions about the spec
-- **Does a server's hint outrank the random range?** SPEC.md accepts any wait inside the range, and also checks requests to slow down. A wait that's inside the range but shorter than a hint is accepted as a wait, and flagged as an ignored hint.
-- **Is it a repeat when a caller's retry makes a lower layer do the same thing again?** It's taken to be one, since the card is charged twice either way. So the rules on permanent errors, unsafe operations and hints look across a caller's retries. Limits, waits and deadlines start again for each of them.
-- **What about repeating an unsafe operation that succeeded?** SPEC.md names only an unknown outcome. It's flagged too, since the harm is then certain.
-- **When has a caller given up?** It's taken to be when its attempt ends in anything but success. Work that outlives a success is a background job, and isn't flagged for that. It's still flagged if it outlives a caller further up that gave up. The alternative is that a success frees all the work below it.
-- **Which of two attempts came first, if they have the same start and end?** It's taken to be the first in the log. A coarse clock can give two attempts one instant, and if the log then swaps them, a polite client can be accused (rule 5) or a retry missed (rules 2 and 3). That's so even if their parents' times suggest an order. The alternatives are to refuse such a log, or to flag whatever either order would.
 - **Is it the same operation if it's reached by another route?** It's taken not to be, since a name only has to be unique for its parent. So if "charge order 17" times out, and the same request then charges it through a fallback layer, nothing is flagged. The alternative is to match a layer and a name anywhere in a request, which would accuse unrelated work that shares a name such as "get".
 - **How much evidence makes a group in step?** It has to be half of the calls that went on from a wave, or else stay together for longer. So with three attempts a call, 200 clients with no jitter are missed among 5,000 with full jitter, and so are three herds of 100 that share their first wave. And since calls are counted, one client with 150 calls and no jitter can get a few of 1,000 jittered clients named with it. The alternative is to count clients, and weigh a group against what the policy's jitter would give by chance.
 - **Should a log line with `retry_after` in place of `retry_after_ms` be refused?** It's skipped like any unknown field, so that hint is never checked. Refusing it would also turn away logs that keep the raw header under that name.
@@ -21,12 +16,15 @@
 
 ## Other rules
 - A wait runs from the end of the call's previous attempt. So overlapping (hedged) attempts count as a wait that's too short.
-- Attempts are ordered by start, then by end, and then by their place in the log. An outcome is known from the instant that its attempt ends.
+- Attempts are ordered by start, then by end, and then by their place in the log, even if their parents' times suggest another order. So a log that swaps two attempts with the same start and end can hide a retry, or accuse a polite client. An outcome is known from the instant that its attempt ends.
 - Every limit includes its edge. A call may end exactly at its deadline, and work exactly when its caller gives up.
 - Jitter is applied after `max_wait`, so `spread` and `added` may go past it. A range's ends are rounded outward to microseconds.
 - A `decorrelated` wait is held to the widest range for its retry, and not to the wait before it.
+- A hint outranks the random range. A wait that's inside the range but shorter than a hint is accepted as a wait, and flagged as an ignored hint.
 - A hint binds later attempts at the same operation, and not the client's other work, since the log doesn't name servers. It lengthens the longest wait by as much as remains of it, and never shortens the shortest.
-- An operation is unsafe if any of its attempts says so. Repeating a safe one after a success is just another retry.
+- A caller's retry that redoes lower work is a repeat. So the rules on permanent errors, unsafe operations and hints look across a caller's retries. Limits, waits and deadlines start again for each of them.
+- An operation is unsafe if any of its attempts says so. Repeating it after a success is flagged, while repeating a safe one is just another retry.
+- A caller has given up when its attempt ends in anything but success. Work that outlives a success is a background job, and is only flagged if it outlives a caller further up that gave up.
 - Work is held to the first of its ancestors to give up, however far above it that is.
 - An attempt that's in a circle of parents isn't held to any caller, since one of the circle's links is false. Work below a circle is held to its ancestors as far as the first one in it.
 - A repeated id is refused even if the two attempts are identical.
