@@ -97,12 +97,24 @@ pub fn audit(log: [Attempt], declared: [Policy], options: Options = Options {}) 
     }
   }
 
-  // Rule 3. So is repeating an unsafe operation that may have been done.
+  // Rule 3. So is repeating an unsafe operation that may have been done, by any route.
   claim if succeeds {
     every at, attempt in log {
       every earlier in 0..log.size {
         if repeats_unsafely(log, at, earlier) {
           is_flagged(result.violations, attempt, :unsafe_repeat)
+        }
+      }
+    }
+  }
+
+  // So whatever order they came in, a request can't charge a card twice and get a clean report.
+  claim if succeeds {
+    every a in 0..log.size {
+      every b in 0..log.size {
+        if offenses.may_be_done_twice(log, a, b) {
+          is_flagged(result.violations, log[a], :unsafe_repeat)
+            or is_flagged(result.violations, log[b], :unsafe_repeat)
         }
       }
     }

@@ -3,7 +3,9 @@
 import ./attempts { Attempt }
 import ./policies { Policy }
 import ./ranges { longest_micros, longest_wait, shortest_wait }
-import ./terms { is_ancestor, is_first, is_previous, precedes, retry_of, same_operation }
+import ./terms {
+  is_ancestor, is_first, is_previous, precedes, retry_of, same_by_any_route, same_operation,
+}
 import ./violations { Finding, Kind, Problem, kind_of }
 import ./waits { WaitRange }
 
@@ -129,11 +131,23 @@ pub spec fn retries_refusal(log: [Attempt], at: Int, earlier: Int) -> Bool {
 // A repeat is only harmless if the earlier attempt was already known to have done nothing.
 pub spec fn repeats_unsafely(log: [Attempt], at: Int, earlier: Int) -> Bool {
   precedes(log, earlier, at)
-    and same_operation(log, at, earlier)
+    and same_by_any_route(log, at, earlier)
     and not (log[earlier].outcome is :transient | :permanent and log[earlier].end <= log[at].start)
     and any other in 0..log.size {
-      same_operation(log, at, other) and not log[other].is_safe_to_repeat
+      same_by_any_route(log, at, other) and not log[other].is_safe_to_repeat
     }
+}
+
+// One request may have done the same unsafe thing in both of these attempts.
+pub spec fn may_be_done_twice(log: [Attempt], a: Int, b: Int) -> Bool {
+  a != b
+    and terms.same_work(log, a, b)
+    and terms.same_request(log, a, b)
+    and not terms.passes_on(log, a)
+    and not terms.passes_on(log, b)
+    and not log[a].is_safe_to_repeat
+    and log[a].outcome is :success | :unknown
+    and log[b].outcome is :success | :unknown
 }
 
 // The server had asked for a pause in its answer to `earlier`.

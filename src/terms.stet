@@ -104,6 +104,33 @@ pub spec fn same_operation_within(log: [Attempt], a: Int, b: Int, links: Int) ->
     and same_operation_within(log, above_a, above_b, links - 1)
 }
 
+// What an unsafe repeat goes by. The routes only have to match for work that's being passed on.
+pub spec fn same_by_any_route(log: [Attempt], a: Int, b: Int) -> Bool {
+  same_operation(log, a, b)
+    or (same_work(log, a, b)
+      and same_request(log, a, b)
+      and not passes_on(log, a)
+      and not passes_on(log, b))
+}
+
+pub spec fn passes_on(log: [Attempt], at: Int) -> Bool {
+  parent_of(log, at) is some(up) and same_work(log, at, up)
+}
+
+// Their parents lead to the same original request, the same missing id or the same circle.
+pub spec fn same_request(log: [Attempt], a: Int, b: Int) -> Bool {
+  opaque
+
+  match (top_of(log, a), top_of(log, b)) {
+    (some(top_a), some(top_b)) => same_call(log, top_a, top_b)
+      or (log.get(top_a)?.parent is some(missing) and log.get(top_b)?.parent == missing)
+    (none, none) => any member in 0..log.size {
+      reaches(log, a, member) and reaches(log, b, member)
+    }
+    else => false
+  }
+}
+
 pub spec fn same_work(log: [Attempt], a: Int, b: Int) -> Bool {
   0 <= a < log.size
     and 0 <= b < log.size
@@ -135,6 +162,10 @@ pub spec fn is_ancestor_within(log: [Attempt], above: Int, at: Int, links: Int) 
 pub spec fn is_in_circle(log: [Attempt], at: Int) -> Bool {
   opaque
   leads_to(log, at, at, log.size)
+}
+
+pub spec fn reaches(log: [Attempt], from: Int, to: Int) -> Bool {
+  any links: Int { leads_to(log, from, to, links) }
 }
 
 pub spec fn leads_to(log: [Attempt], from: Int, to: Int, links: Int) -> Bool {

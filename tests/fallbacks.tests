@@ -117,3 +117,47 @@ test "work that's passed on is still matched by its route, and by no other" {
 
   expect problems(log, policies) == [("d2", :unsafe_repeat("d1")), ("c2", :unsafe_repeat("c1"))]
 }
+
+data Provider { hops: Hops, passes_on: Bool, outcome: Outcome }
+type Hops = Int where 0 <= it <= 3
+type Providers = List<Provider> where it.size <= 4
+
+// A request tries each provider in turn. The charge is `hops` layers below that.
+fn checkout(request: Str, order: Str, providers: [Provider]) -> List<Attempt> {
+  var log = List<Attempt>()
+  for number, provider in providers {
+    name = "{request} {order} {number}"
+    start = number * 100
+    log.push(Attempt { ..paying(name, request, "primary", 0, 1000, :success), operation: name })
+    for hop in 0..provider.hops {
+      parent = log[log.size - 1].id
+      log.push(paying("{name} hop {hop}", parent, "fallback", 0, 1000, :success))
+    }
+
+    for id in ["{name} charge", "{name} passed"][..if provider.passes_on { 2 } else { 1 }] {
+      made = charge(id, log[log.size - 1].id, start, start + 50, provider.outcome)
+      log.push(Attempt { ..made, operation: "charge {order}" })
+    }
+  }
+
+  log
+}
+
+test "a charge is flagged just when that request may already have charged that order" (
+  providers: Providers,
+) {
+  var log = List<Attempt>(), expected = List<Text>()
+  for client in ["ann", "bo"] {
+    log.push(Attempt { ..r, id: client, client })
+    for order in ["17", "18"] {
+      log.append(checkout(client, order, providers))
+      first =
+        providers.find_where(provider => provider.outcome is :success | :unknown) else continue
+      for number in first + 1..providers.size { expected.push("{client} {order} {number} charge") }
+    }
+  }
+
+  found = problems(log, policies)
+  expect found.map(((id, _)) => id) == expected
+  expect found.all(((_, problem)) => problem is :unsafe_repeat(_))
+}

@@ -87,6 +87,30 @@ fn path(log: [Attempt], attempt: Attempt) -> Text {
   steps.map(step => "{step.layer} {step.operation}").join("/") + "/" + origin
 }
 
+// An attempt's original request, or else the missing id or the circle that its parents lead to.
+fn origin(log: [Attempt], attempt: Attempt) -> Text {
+  steps = climb(log, attempt)
+  top = steps[steps.size - 1]
+  if steps.size > log.size {
+    return "circle {Set.of(climb(log, top).map(step => step.id)).keys().sorted()}"
+  }
+
+  if top.parent is some(id) { "parent {id}" } else { "{top.client} {top.layer} {top.operation}" }
+}
+
+fn has_same_name(a: Attempt, b: Attempt) -> Bool {
+  a.layer == b.layer and a.operation == b.operation
+}
+
+// Two attempts are the same work, for unsafe repeats, if this is the same.
+fn work(log: [Attempt], attempt: Attempt) -> Text {
+  if log.any(other => attempt.parent == other.id and has_same_name(attempt, other)) {
+    "passed on by {path(log, attempt)}"
+  } else {
+    "{attempt.layer} {attempt.operation} for {origin(log, attempt)}"
+  }
+}
+
 fn base_wait(policy: Policy, retry: Int) -> Duration {
   grown = policy.first_wait * (policy.growth.units / 100).pow(retry - 1)
   min(grown, policy.max_wait else grown)
@@ -110,16 +134,31 @@ type Choices = List<Problem>
 
 fn hint_ends(attempt: Attempt) -> Moment? { attempt.end + try attempt.retry_after }
 
+// The earlier attempts that have the same key as this one.
+fn earlier_with(log: [Attempt], keys: [Text], at: Size) -> List<Attempt> {
+  var before = List<Attempt>()
+  for index, other in log {
+    is_earlier = (other.start, other.end, index) < (log[at].start, log[at].end, at)
+    if is_earlier and keys[index] == keys[at] { before.push(other) }
+  }
+
+  before
+}
+
 // `before` has the operation's earlier attempts.
-fn repeat_problems(this: Attempt, before: [Attempt], is_unsafe: Bool) -> List<Choices> {
+fn refusal_problems(this: Attempt, before: [Attempt]) -> Choices {
   refused = before.filter(other => other.outcome == :permanent and other.end <= this.start)
-  risky = before.filter(other => other.end > this.start or other.outcome is :success | :unknown)
-  [
-    refused
-      .filter(other => other.end == refused.map(a => a.end).min())
-      .map(other => Problem.after_permanent_error(other.id)),
-    risky.filter(_ => is_unsafe).map(other => Problem.unsafe_repeat(other.id)),
-  ]
+  refused
+    .filter(other => other.end == refused.map(a => a.end).min())
+    .map(other => Problem.after_permanent_error(other.id))
+}
+
+fn unsafe_problems(log: [Attempt], works: [Text], at: Size) -> Choices {
+  same = List.filled_by(log.size, index => index).filter(index => works[index] == works[at])
+  if same.all(index => log[index].is_safe_to_repeat) { return [] }
+  earlier_with(log, works, at)
+    .filter(other => other.end > log[at].start or other.outcome is :success | :unknown)
+    .map(other => Problem.unsafe_repeat(other.id))
 }
 
 // `call` has the call's earlier attempts, in order.
@@ -155,19 +194,14 @@ fn pacing_problems(
 fn model_problems(
   log: [Attempt],
   paths: [Text],
+  works: [Text],
   at: Size,
   policy: Policy,
   tolerance: Duration,
 ) -> List<Choices> {
   this = log[at]
-  var same = List<Attempt>(), before = List<Attempt>()
-  for index, other in log {
-    if paths[index] != paths[at] { continue }
-    same.push(other)
-    if (other.start, other.end, index) < (this.start, this.end, at) { before.push(other) }
-  }
-
-  var found = repeat_problems(this, before, same.any(other => not other.is_safe_to_repeat))
+  before = earlier_with(log, paths, at)
+  var found: List<Choices> = [refusal_problems(this, before), unsafe_problems(log, works, at)]
   ended = before.filter(other => other.end <= this.start)
   quiet_until = ended.filter_map(hint_ends).max()
   if quiet_until is some(time) and time - this.start > tolerance {
@@ -215,12 +249,13 @@ test "the violations are the model's" (size: LogSize, seed: Int, tolerance_ms: T
   log = tangled_log(edit rng, size)
   policies = drawn_policies(edit rng)
   paths = log.map(attempt => path(log, attempt))
+  works = log.map(attempt => work(log, attempt))
   tolerance = tolerance_ms * 1ms
   violations = audit(log, policies, Options { tolerance }).violations
   expect violations == log.flat_map(attempt => violations.filter(v => v.attempt == attempt.id))
   for at, attempt in log {
     found = violations.filter(v => v.attempt == attempt.id)
-    expected = model_problems(log, paths, at, policy_of(policies, attempt), tolerance)
+    expected = model_problems(log, paths, works, at, policy_of(policies, attempt), tolerance)
     expect found.size == expected.size
     expect found.all(v => v.layer == attempt.layer and v.client == attempt.client)
     for choices in expected { expect found.count(v => choices.has(v.problem)) == 1 }
