@@ -1,16 +1,17 @@
 # Notes
 
 ## Open questions about the spec
-- **Is it the same operation if it's reached by another route?** It's taken not to be, since a name only has to be unique for its parent. So if "charge order 17" times out, and the same request then charges it through a fallback layer, nothing is flagged. The alternative is to match a layer and a name anywhere in a request, which would accuse unrelated work that shares a name such as "get".
+- **Should work that's passed on through another layer be left out too?** Only an attempt whose own parent has its layer and name counts as passing the work on. So if an unsafe "buy 17" in app goes through a gateway and reaches app again under that name, it's flagged as a repeat of its grandparent, which is still running. The alternative is to leave out any attempt with such an ancestor, which would miss a real loop that does the work twice.
+- **Should what a passed-on attempt says count for the attempt that passed it on?** It doesn't, since it's left out of the wider matching. So a double charge by two routes is missed if only the passed-on attempts are marked unsafe, or if the first was reported as a failure although the attempt below it took effect. Rule 3 has that exception.
 - **How much evidence makes a group in step?** It has to be half of the calls that went on from a wave, or else stay together for longer. So with three attempts a call, 200 clients with no jitter are missed among 5,000 with full jitter, and so are three herds of 100 that share their first wave. And since calls are counted, one client with 150 calls and no jitter can get a few of 1,000 jittered clients named with it. The alternative is to count clients, and weigh a group against what the policy's jitter would give by chance.
 - **Should a log line with `retry_after` in place of `retry_after_ms` be refused?** It's skipped like any unknown field, so that hint is never checked. Refusing it would also turn away logs that keep the raw header under that name.
 
 ## Rules that must always hold
 1. A wait inside my policy's random range is never called too short or too long.
 2. Retrying after a permanent error is always flagged, whatever the policy or the tolerance.
-3. Repeating an unsafe operation whose outcome is unknown is always flagged, whatever the policy or the tolerance.
+3. Repeating unsafe work that may have been done is always flagged, by any route within a request, whatever the policy or the tolerance.
 4. Each attempt belongs to exactly one original request, or is listed as an orphan.
-5. A client that keeps to its policy, its server's hints and its caller's patience is never accused.
+5. A client that keeps to its policy, its server's hints and its caller's patience, and gives different work different names, is never accused.
 6. If nobody breaks a policy, no operation is tried more often than the worst case says.
 7. Clients are only said to retry in step if they really did retry together, more than once.
 
@@ -23,7 +24,8 @@
 - A hint outranks the random range. A wait that's inside the range but shorter than a hint is accepted as a wait, and flagged as an ignored hint.
 - A hint binds later attempts at the same operation, and not the client's other work, since the log doesn't name servers. It lengthens the longest wait by as much as remains of it, and never shortens the shortest.
 - A caller's retry that redoes lower work is a repeat. So the rules on permanent errors, unsafe operations and hints look across a caller's retries. Limits, waits and deadlines start again for each of them.
-- An operation is unsafe if any of its attempts says so. Repeating it after a success is flagged, while repeating a safe one is just another retry.
+- Work is unsafe if any of its attempts says so, by any route. Repeating it after a success is flagged, while repeating safe work is just another retry.
+- For unsafe repeats, orphans are one request if their parents lead to the same missing id, or to the same circle. An attempt that's its own parent counts as passing its work on.
 - A caller has given up when its attempt ends in anything but success. Work that outlives a success is a background job, and is only flagged if it outlives a caller further up that gave up.
 - Work is held to the first of its ancestors to give up, however far above it that is.
 - An attempt that's in a circle of parents isn't held to any caller, since one of the circle's links is false. Work below a circle is held to its ancestors as far as the first one in it.

@@ -1,20 +1,22 @@
 // Follows each attempt's chain of parents to its end. Attempts are just positions in the log here.
 import ./attempts { Attempt }
 import ./terms {
-  is_ancestor, is_ancestor_within, is_in_circle, leads_to, parent_of, top_of, top_within,
+  Steps, reaches, is_ancestor, is_ancestor_within, is_in_circle, leads_to, parent_of, top_of,
+  top_within,
 }
 
 part proofs/ancestry
 
 pub type Link = no_parent | missing_parent | parent(Size)
 
-// After `depth` links, a chain ends at `top`, or else reaches a circle.
-pub type Ancestry = ends(top: Size, depth: Size) | loops(depth: Size)
+// After `depth` links, a chain ends at `top`, or else reaches a circle, which is named by one of
+// its attempts.
+pub type Ancestry = ends(top: Size, depth: Size) | loops(circle: Size, depth: Size)
 
 fn Ancestry.one_lower(self) -> Ancestry {
   match self {
     :ends(top, depth) => :ends(top, depth + 1)
-    :loops(depth) => :loops(depth + 1)
+    :loops(circle, depth) => :loops(circle, depth + 1)
   }
 }
 
@@ -68,7 +70,7 @@ pub spec fn is_parents_first(ancestries: [Ancestry], order: [Size]) -> Bool {
 
 pub fn depth_of(ancestry: Ancestry) -> Size {
   match ancestry {
-    :ends(_, depth) | :loops(depth) => depth
+    :ends(_, depth) | :loops(_, depth) => depth
   }
 }
 
@@ -101,14 +103,18 @@ fn trace_one(links: [Link], start: Size, edit found: [Ancestry], edit is_seen: [
 
   // If the climb met itself, all that it passed since then is a circle.
   if path.find(at) is some(first) {
+    prove every k in 0..path.size { climbs_to(links, path[k], at) } by {
+      path_climbs(links, path, at, k)
+    }
+
     circle = path.split_off(first)
     spec before = found
     for k, member in circle {
       invariant every i in 0..links.size {
-        found[i] == if any j in 0..k { circle[j] == i } { Ancestry.loops(0) } else { before[i] }
+        found[i] == if any j in 0..k { circle[j] == i } { Ancestry.loops(at, 0) } else { before[i] }
       }
 
-      found[member] = :loops(0)
+      found[member] = :loops(at, 0)
     }
   }
 
@@ -146,7 +152,7 @@ pub spec fn is_link_of(log: [Attempt], at: Int, link: Link) -> Bool {
 pub spec fn is_ancestry_of(log: [Attempt], at: Int, ancestry: Ancestry) -> Bool {
   depth_of(ancestry) < log.size and match ancestry {
     :ends(top, _) => top_of(log, at) == top and not is_in_circle(log, at)
-    :loops(depth) => top_of(log, at) is none and is_in_circle(log, at) == (depth == 0)
+    :loops(_, depth) => top_of(log, at) is none and is_in_circle(log, at) == (depth == 0)
   }
 }
 
@@ -156,18 +162,34 @@ pub spec fn follows_link(links: [Link], found: [Ancestry], at: Int) -> Bool {
   :parent(up) = links[at] else return found[at] is :ends(top, depth) and top == at and depth == 0
   match found[up] {
     :ends(top, depth) => found[at] is :ends(same, below) and same == top and below == depth + 1
-    :loops(depth) => found[at] is :loops(below) and (below == depth + 1 or below == depth == 0)
+    :loops(circle, depth) => found[at] is :loops(same, below)
+      and same == circle
+      and (below == depth + 1 or below == depth == 0)
   }
 }
 
 // No two attempts in circles share a parent, so one that hangs below a circle can't pass as part of
-// it.
+// it. Each leads to the attempt that names its circle, so two circles can't pass as one.
 pub spec fn has_plain_circles(links: [Link], found: [Ancestry]) -> Bool {
   every a in 0..links.size {
-    every b in 0..links.size {
-      if found[a] is :loops(0) and found[b] is :loops(0) and links[a] == links[b] { a == b }
-    }
+    (if found[a] is :loops(circle, 0) { circle < links.size and climbs_to(links, a, circle) })
+      and every b in 0..links.size {
+        if found[a] is :loops(_, 0) and found[b] is :loops(_, 0) and links[a] == links[b] { a == b }
+      }
   }
+}
+
+pub spec fn climbs_to(links: [Link], from: Int, to: Int) -> Bool {
+  opaque
+  any steps: Steps { climbs_within(links, from, to, steps.count) }
+}
+
+pub spec fn climbs_within(links: [Link], from: Int, to: Int, most: Int) -> Bool {
+  decreases most
+
+  most > 0
+    and links.get(from) is some(:parent(up))
+    and (up == to or climbs_within(links, up, to, most - 1))
 }
 
 spec fn is_settled(links: [Link], found: [Ancestry], is_seen: [Bool]) -> Bool {

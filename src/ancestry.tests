@@ -9,7 +9,12 @@ test "chains end at a top, in any order, unless they loop" {
     :parent(6),
   ]
   expect trace_all(links)
-    == [:ends(1, 2), :ends(1, 0), :ends(1, 1), :ends(3, 0), :ends(3, 1), :loops(1), :loops(0)]
+    == [:ends(1, 2), :ends(1, 0), :ends(1, 1), :ends(3, 0), :ends(3, 1), :loops(6, 1), :loops(6, 0)]
+}
+
+test "all that leads to one circle has the same name for it" {
+  links = [Link.parent(2), :parent(2), :parent(1), :parent(1), :parent(4)]
+  expect trace_all(links) == [:loops(2, 1), :loops(2, 0), :loops(2, 0), :loops(2, 1), :loops(4, 0)]
 }
 
 test "a very long chain needs no stack" {

@@ -18,6 +18,7 @@ pub data Attempt {
   client: Text,
   // What's being done, such as "charge order 17". Every repeat has the same name, and anything else
   // that's done for the same parent has another, as does each of a client's original requests.
+  // Unsafe work needs a name that nothing else has in that layer of the whole request.
   operation: Text,
   start: Moment,
   end: Moment,

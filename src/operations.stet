@@ -152,14 +152,14 @@ fn find_leaders(
     invariant every j in 0..order.size { (names[order[j]] is none) == (j >= k) }
     invariant every name, leader in by_name { leader < log.size and names[leader] == name }
     invariant every i in 0..log.size {
-      if names[i] is none or ancestries[i] is :loops(0) { leaders[i] == i }
+      if names[i] is none or ancestries[i] is :loops(_, 0) { leaders[i] == i }
     }
 
     invariant every i in 0..log.size {
       if names[i] is some(name) {
         by_name.get(name) == leaders[i]
           and is_named(log, layers, links, leaders, i, name)
-          and if links[i] is :parent(up) { names[up] is not none or ancestries[up] is :loops(0) }
+          and if links[i] is :parent(up) { names[up] is not none or ancestries[up] is :loops(_, 0) }
       }
     }
 

@@ -1,37 +1,66 @@
-// Finds the repeats that no policy or tolerance can excuse. Each check takes all of an operation's
-// attempts in order, so it sees a repeat that came from a caller's retry too.
+// Finds the repeats that no policy or tolerance can excuse. Each check takes whole operations in
+// order, so it sees a repeat that came from a caller's retry too.
 import ./attempts { Attempt }
 import ./offenses { repeats_unsafely, retries_refusal }
-import ./operations { is_in_order, is_whole_operation }
+import ./operations { Operation, is_grouped, is_in_order, is_whole_operation }
+import ./routes { is_whole_work }
 import ./violations { Finding, Problem, is_found }
 
-pub fn check_operation(log: [Attempt], order: [Size]) -> List<Finding> {
+// A permanent error only binds its own route.
+pub fn find_refusals(log: [Attempt], order: [Size]) -> List<Finding> {
   proved require is_whole_operation(log, order), is_in_order(log, order)
-  claim every at in order { has_repeats_found(log, result, at) }
-  claim every found in result {
-    order.has(found.at) and is_true_repeat(log, found.at, found.problem)
-  }
+  claim every at in order { has_refusal_found(log, result, at) }
+  claim every found in result { is_true_repeat(log, found.at, found.problem) }
 
-  refusals = after_permanent_errors(log, order)
-  repeats = unsafe_repeats(log, order)
   prove every k in 0..order.size {
     every earlier in 0..log.size {
-      (if retries_refusal(log, order[k], earlier) { follows_permanent_error(log, order, k) })
-        and if repeats_unsafely(log, order[k], earlier) {
-          is_unsafe(log, order) and may_already_be_done(log, order, k)
-        }
+      if retries_refusal(log, order[k], earlier) { follows_permanent_error(log, order, k) }
     }
   } by {
     operations.earlier_is_before(log, order, k, earlier)
   }
 
-  refusals + repeats
+  after_permanent_errors(log, order)
 }
 
-pub spec fn has_repeats_found(log: [Attempt], findings: [Finding], at: Int) -> Bool {
+pub fn find_unsafe(log: [Attempt], works: [List<Size>]) -> List<Finding> {
+  proved require routes.are_whole(log, works),
+    every at in 0..log.size { routes.is_covered(log, works, at) }
+  claim every at in 0..log.size { has_unsafe_found(log, result, at) }
+  claim every found in result { is_true_repeat(log, found.at, found.problem) }
+
+  var findings = List<Finding>()
+  for index, order in works {
+    invariant every found in findings { is_true_repeat(log, found.at, found.problem) }
+    invariant every i in 0..index {
+      every at in works[i] { has_unsafe_found(log, findings, at) }
+    }
+
+    prove every k in 0..order.size {
+      every earlier in 0..log.size {
+        if repeats_unsafely(log, order[k], earlier) {
+          is_unsafe(log, order) and may_already_be_done(log, order, k)
+        }
+      }
+    } by {
+      operations.earlier_is_before(log, order, k, earlier)
+    }
+
+    findings.append(unsafe_repeats(log, order))
+  }
+
+  findings
+}
+
+pub spec fn has_refusal_found(log: [Attempt], findings: [Finding], at: Int) -> Bool {
   every earlier in 0..log.size {
-    (if retries_refusal(log, at, earlier) { is_found(findings, at, :refusal) })
-      and if repeats_unsafely(log, at, earlier) { is_found(findings, at, :unsafe_repeat) }
+    if retries_refusal(log, at, earlier) { is_found(findings, at, :refusal) }
+  }
+}
+
+pub spec fn has_unsafe_found(log: [Attempt], findings: [Finding], at: Int) -> Bool {
+  every earlier in 0..log.size {
+    if repeats_unsafely(log, at, earlier) { is_found(findings, at, :unsafe_repeat) }
   }
 }
 
@@ -86,8 +115,8 @@ fn after_permanent_errors(log: [Attempt], order: [Size]) -> List<Finding> {
   findings
 }
 
-// An operation is unsafe if any of its attempts is, since an idempotency key only protects those
-// that carry it.
+// Work is unsafe if any of its attempts is, since an idempotency key only protects those that carry
+// it.
 fn unsafe_repeats(log: [Attempt], order: [Size]) -> List<Finding> {
   claim every k in 0..order.size {
     if is_unsafe(log, order) and may_already_be_done(log, order, k) {

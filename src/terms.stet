@@ -164,8 +164,10 @@ pub spec fn is_in_circle(log: [Attempt], at: Int) -> Bool {
   leads_to(log, at, at, log.size)
 }
 
+pub spec data Steps { count: Int }
+
 pub spec fn reaches(log: [Attempt], from: Int, to: Int) -> Bool {
-  any links: Int { leads_to(log, from, to, links) }
+  any steps: Steps { leads_to(log, from, to, steps.count) }
 }
 
 pub spec fn leads_to(log: [Attempt], from: Int, to: Int, links: Int) -> Bool {

@@ -90,6 +90,20 @@ fn main() {
   confirm(tailed.violations.count(found => found.problem is :unsafe_repeat(_)) == size / 2)
   confirm(tailed.violations.count(found => found.problem is :wait_too_short(_, _)) == 1)
 
+  // Each route has a name of its own, and ends in the same charge. They're listed last to first.
+  routes = timed("one request, with many routes", List.filled_by(size, n => {
+    time = size - n / 2
+    made = Attempt { ..attempt("{n}", 0, time, time), outcome: :success }
+    if n % 2 == 0 {
+      Attempt { ..made, parent: "lost", layer: "1", operation: "route {n}" }
+    } else {
+      Attempt { ..made, parent: "{n - 1}", layer: "2", operation: "charge" }
+    }
+  }))
+
+  confirm(routes.violations.size == size / 2 - 1)
+  confirm(routes.violations.all(found => found.problem == :unsafe_repeat("{size - 1}")))
+
   for clients in [3, size / 3] {
     herd = timed("a herd of {clients}", List.filled_by(size, n => {
       attempt("{n}", n % clients, n / clients * 100, n / clients * 100)

@@ -272,10 +272,19 @@ test "no repeat is hidden, whatever parent the original requests are given" (
   wrong = "{rng.below(size + 1)}"
   damaged = log.map(attempt => Attempt { ..attempt, parent: attempt.parent else wrong })
   found = audit(damaged, policies).violations
+  paths = log.map(attempt => path(log, attempt))
   for violation in audit(log, policies).violations {
+    at = log.find_where(attempt => attempt.id == violation.attempt) else panic("it's in the log")
     own = found.filter(v => v.attempt == violation.attempt)
+
+    // A request with its new parent's name now passes that work on, so it only matches by route.
+    is_passed_on = log.any(parent => parent.id == wrong and has_same_name(parent, log[at]))
+      and (chain(log, log[at])?.last() is some(top)
+        and top.parent is none
+        and has_same_name(top, log[at]))
     match violation.problem {
       :after_permanent_error(_) => expect own.any(v => v.problem is :after_permanent_error(_))
+      :unsafe_repeat(_) if is_passed_on and unsafe_problems(log, paths, at).is_empty() => {}
       :unsafe_repeat(_) => expect own.any(v => v.problem is :unsafe_repeat(_))
       :ignored_hint(_, _) => expect own.any(v => v.problem is :ignored_hint(_, _))
       else => {}

@@ -58,10 +58,10 @@ spec fn chain_to(log: [Attempt], links: [Link], found: [Ancestry], at: Int, dept
 // A climb that never came back to an attempt in a circle would meet more attempts than the log has.
 proof fn circles_match(log: [Attempt], links: [Link], found: [Ancestry], at: Int) {
   require is_linked(log, links, found), 0 <= at < log.size
-  claim is_in_circle(log, at) == (found[at] is :loops(0))
+  claim is_in_circle(log, at) == (found[at] is :loops(_, 0))
 
   depth_falls(log, links, found, at, at, log.size)
-  if found[at] is :loops(0) and not leads_to(log, at, at, log.size) {
+  if found[at] is :loops(_, 0) and not leads_to(log, at, at, log.size) {
     steps = round_from(log, links, found, at, log.size)
 
     // No two of them share a parent, so the first to be met twice would be `at` itself.
@@ -86,7 +86,7 @@ proof fn depth_falls(
   require is_linked(log, links, found), 0 <= from < log.size, 0 <= to < log.size
   decreases most
   claim if leads_to(log, from, to, most) {
-    found[to] is :loops(0) or depth_of(found[to]) < depth_of(found[from])
+    found[to] is :loops(_, 0) or depth_of(found[to]) < depth_of(found[from])
   }
 
   if links[from] is :parent(up) and most > 0 { depth_falls(log, links, found, up, to, most - 1) }
@@ -94,7 +94,7 @@ proof fn depth_falls(
 
 // An attempt in a circle, and the next `count` above it.
 spec fn round_from(log: [Attempt], links: [Link], found: [Ancestry], at: Int, count: Int) -> [Int] {
-  require is_linked(log, links, found), 0 <= at < log.size, found[at] is :loops(0), count >= 0
+  require is_linked(log, links, found), 0 <= at < log.size, found[at] is :loops(_, 0), count >= 0
   decreases count
   claim result.size == count + 1 and result[0] == at and goes_round(links, found, result)
   claim every k in 1..result.size { leads_to(log, at, result[k], count) }
@@ -109,7 +109,7 @@ spec fn round_from(log: [Attempt], links: [Link], found: [Ancestry], at: Int, co
 spec fn goes_round(links: [Link], found: [Ancestry], steps: [Int]) -> Bool {
   links.size == found.size and every k, at in steps {
     0 <= at < links.size
-      and found[at] is :loops(0)
+      and found[at] is :loops(_, 0)
       and if k + 1 < steps.size { links[at] is :parent(up) and up == steps[k + 1] }
   }
 }
@@ -167,4 +167,117 @@ pub proof fn parent_comes_first(
   }
 
   prove if links[order[k]] is :parent(up) { order.has(up) }
+}
+
+// Two attempts are in the same request just when their ancestries say so.
+pub proof fn requests_match(log: [Attempt], links: [Link], found: [Ancestry], a: Int, b: Int) {
+  require is_traced(log, links, found), 0 <= a < log.size, 0 <= b < log.size
+  claim terms.same_request(log, a, b) == match (found[a], found[b]) {
+    (:ends(top_a, _), :ends(top_b, _)) => terms.same_call(log, top_a, top_b)
+      or (log[top_a].parent is not none and log[top_a].parent == log[top_b].parent)
+    (:loops(circle_a, _), :loops(circle_b, _)) => circle_a == circle_b
+    else => false
+  }
+
+  reaches_circle(log, links, found, a)
+  reaches_circle(log, links, found, b)
+  prove every member in 0..log.size {
+    every steps: Steps {
+      keeps_circle(log, found, a, member, steps.count)
+        and keeps_circle(log, found, b, member, steps.count)
+    }
+  } by {
+    circle_is_kept(log, links, found, a, member, steps.count)
+    circle_is_kept(log, links, found, b, member, steps.count)
+  }
+}
+
+pub proof fn circle_has_parent(log: [Attempt], links: [Link], found: [Ancestry], at: Int) {
+  require is_traced(log, links, found), 0 <= at < log.size
+  claim if found[at] is :loops(circle, _) { circle < log.size and links[circle] is :parent(_) }
+
+  reaches_circle(log, links, found, at)
+  if found[at] is :loops(circle, _) {
+    prove every steps: Steps { keeps_circle(log, found, at, circle, steps.count) } by {
+      circle_is_kept(log, links, found, at, circle, steps.count)
+    }
+  }
+}
+
+spec fn keeps_circle(log: [Attempt], found: [Ancestry], from: Int, to: Int, most: Int) -> Bool {
+  if leads_to(log, from, to, most) and found.get(from) is some(:loops(circle, _)) {
+    found.get(to) is some(:loops(same, _)) and same == circle
+  }
+}
+
+proof fn circle_is_kept(
+  log: [Attempt],
+  links: [Link],
+  found: [Ancestry],
+  from: Int,
+  to: Int,
+  most: Int,
+) {
+  require is_linked(log, links, found), 0 <= from < log.size
+  decreases most
+  claim keeps_circle(log, found, from, to, most)
+
+  if links[from] is :parent(up) and most > 0 { circle_is_kept(log, links, found, up, to, most - 1) }
+}
+
+proof fn reaches_circle(log: [Attempt], links: [Link], found: [Ancestry], at: Int) {
+  require is_linked(log, links, found), 0 <= at < log.size
+  decreases depth_of(found[at])
+  claim if found[at] is :loops(circle, _) { circle < log.size and reaches(log, at, circle) }
+
+  if found[at] is :loops(circle, depth) and links[at] is :parent(up) {
+    if depth == 0 {
+      prove every steps: Steps {
+        climbs_within(links, at, circle, steps.count) == leads_to(log, at, circle, steps.count)
+      } by {
+        climbs_like_log(log, links, found, at, circle, steps.count)
+      }
+    } else {
+      reaches_circle(log, links, found, up)
+      prove every steps: Steps {
+        if leads_to(log, up, circle, steps.count) { reaches(log, at, circle) }
+      } by {
+        reaches_in(log, at, circle, Steps { count: steps.count + 1 })
+      }
+    }
+  }
+}
+
+proof fn reaches_in(log: [Attempt], from: Int, to: Int, steps: Steps) {
+  claim if leads_to(log, from, to, steps.count) { reaches(log, from, to) }
+}
+
+proof fn climbs_like_log(
+  log: [Attempt],
+  links: [Link],
+  found: [Ancestry],
+  from: Int,
+  to: Int,
+  most: Int,
+) {
+  require is_linked(log, links, found), 0 <= from < log.size
+  decreases most
+  claim climbs_within(links, from, to, most) == leads_to(log, from, to, most)
+
+  if links[from] is :parent(up) and most > 0 {
+    climbs_like_log(log, links, found, up, to, most - 1)
+  }
+}
+
+proof fn path_climbs(links: [Link], path: [Size], end: Int, k: Int) {
+  require is_climb(links, path, end), 0 <= k < path.size
+  decreases path.size - k
+  claim climbs_within(links, path[k], end, path.size - k) and climbs_to(links, path[k], end)
+
+  if k + 1 < path.size { path_climbs(links, path, end, k + 1) }
+  climbs_in(links, path[k], end, Steps { count: path.size - k })
+}
+
+proof fn climbs_in(links: [Link], from: Int, to: Int, steps: Steps) {
+  claim if climbs_within(links, from, to, steps.count) { climbs_to(links, from, to) }
 }

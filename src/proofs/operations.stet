@@ -24,7 +24,7 @@ spec fn is_led(log: [Attempt], links: [Link], ancestries: [Ancestry], leaders: [
   is_traced(log, links, ancestries)
     and leaders.size == log.size
     and (every at in 0..log.size {
-      if ancestries[at] is :loops(0) { leaders[at] == at }
+      if ancestries[at] is :loops(_, 0) { leaders[at] == at }
     })
     and every a in 0..log.size {
       every b in 0..log.size {

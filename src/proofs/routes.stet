@@ -1,0 +1,199 @@
+part of routes
+
+spec fn are_leaders(log: [Attempt], leaders: [Size]) -> Bool {
+  leaders.size == log.size and every a in 0..log.size {
+    leaders[a] < log.size
+      and same_operation(log, a, leaders[a])
+      and every b in 0..log.size { same_operation(log, a, b) == (leaders[a] == leaders[b]) }
+  }
+}
+
+spec fn has_leader(log: [Attempt], leaders: [Size], at: Int) -> Bool {
+  leaders.size == log.size
+    and 0 <= at < log.size
+    and leaders[at] < log.size
+    and same_operation(log, at, leaders[at])
+    and every other in 0..log.size {
+      if same_operation(log, at, other) { leaders[other] == leaders[at] }
+    }
+}
+
+proof fn leader_is_given(log: [Attempt], attempts: [Size], before: [Size], leaders: [Size]) {
+  require operations.is_whole_operation(log, attempts),
+    before.size == log.size,
+    leaders.size == log.size
+  require every at in 0..log.size {
+    leaders[at] == if attempts.has(at) { attempts[0] } else { before[at] }
+  }
+
+  claim every at in 0..log.size {
+    if attempts.has(at) or has_leader(log, before, at) { has_leader(log, leaders, at) }
+  }
+
+  prove every a in 0..log.size {
+    every b in 0..log.size { same_operation(log, a, b) == same_operation(log, b, a) }
+  } by {
+    is_symmetric(log, a, b, log.size)
+  }
+}
+
+proof fn is_symmetric(log: [Attempt], a: Int, b: Int, most: Int) {
+  decreases most
+  claim same_operation_within(log, a, b, most) == same_operation_within(log, b, a, most)
+
+  if most > 0
+      and terms.parent_of(log, a) is some(above_a)
+      and terms.parent_of(log, b) is some(above_b) {
+    is_symmetric(log, above_a, above_b, most - 1)
+  }
+}
+
+proof fn leaders_differ(log: [Attempt], grouped: [Operation], leaders: [Size]) {
+  require is_grouped(log, grouped),
+    leaders.size == log.size,
+    every at in 0..log.size { has_leader(log, leaders, at) }
+  claim are_leaders(log, leaders)
+
+  prove every a in 0..log.size {
+    every b in 0..log.size {
+      if leaders[a] == leaders[b] { same_operation(log, a, b) }
+    }
+  } by {
+    is_symmetric(log, b, leaders[b], log.size)
+    if grouped.first_where(operation => operation.attempts.has(a)) is some(operation) {
+      prove operation.attempts.has(leaders[a])
+      prove operation.attempts.has(b)
+    }
+  }
+}
+
+proof fn filter_is_work(
+  log: [Attempt],
+  links: [Link],
+  leaders: [Size],
+  request: [Size],
+  work: Work,
+  attempts: [Size],
+) {
+  require links.size == log.size, every at, link in links { ancestry.is_link_of(log, at, link) }
+  require is_request(log, leaders, request)
+  require attempts == request.filter(at => work_of(log, links, leaders, at) == work)
+  claim is_whole_work(log, attempts) and attempts.all_distinct(at => at)
+
+  prove every a in request {
+    every b in request {
+      same_within(log, leaders, a, b)
+        == (work_of(log, links, leaders, a) == work_of(log, links, leaders, b))
+    }
+  }
+}
+
+// Two attempts in one request are the same work.
+spec fn same_within(log: [Attempt], leaders: [Size], a: Int, b: Int) -> Bool {
+  passes_on(log, a) == passes_on(log, b)
+    and if passes_on(log, a) {
+      leaders.get(a) == leaders.get(b)
+    } else {
+      terms.same_work(log, a, b)
+    }
+}
+
+spec fn is_request(log: [Attempt], leaders: [Size], request: [Size]) -> Bool {
+  leaders.size == log.size and request.all_distinct(at => at) and every a in request {
+    a < log.size and every b in 0..log.size {
+      same_by_any_route(log, a, b) == (request.has(b) and same_within(log, leaders, a, b))
+    }
+  }
+}
+
+// It has just those of the first `count` attempts that have this origin, once each.
+spec fn has_origin(origins: [Size], origin: Int, count: Int, request: [Size]) -> Bool {
+  request.all_distinct(at => at)
+    and (every at in request { at < count and origins.get(at) == origin })
+    and every at in 0..count {
+      if origins.get(at) == origin { request.has(at) }
+    }
+}
+
+spec fn are_missing(log: [Attempt], links: [Link], by_missing_id: Map<Str, Size>) -> Bool {
+  links.size == log.size and every id, top in by_missing_id {
+    top < log.size and links[top] is :missing_parent and log[top].parent == id
+  }
+}
+
+spec fn is_origin(
+  log: [Attempt],
+  leaders: [Size],
+  by_missing_id: Map<Str, Size>,
+  found: Ancestry,
+  origin: Size,
+) -> Bool {
+  match found {
+    :ends(top, _) => top < log.size
+      and if log[top].parent is some(id) {
+        by_missing_id.get(id) == origin
+      } else {
+        leaders.get(top) == origin
+      }
+    :loops(circle, _) => origin == circle
+  }
+}
+
+proof fn top_has_no_parent(log: [Attempt], links: [Link], found: [Ancestry], at: Int) {
+  require is_traced(log, links, found), 0 <= at < log.size
+  decreases ancestry.depth_of(found[at])
+  claim if found[at] is :ends(top, _) { top < log.size and links[top] is not :parent(_) }
+
+  if found[at] is :ends(_, _) and links[at] is :parent(up) {
+    top_has_no_parent(log, links, found, up)
+  }
+}
+
+// An origin is an original request, an attempt whose parent is missing or one in a circle, so
+// origins of different kinds are never the same.
+proof fn origins_match(
+  log: [Attempt],
+  links: [Link],
+  found: [Ancestry],
+  leaders: [Size],
+  by_missing_id: Map<Str, Size>,
+  origins: [Size],
+  a: Int,
+  b: Int,
+) {
+  require is_traced(log, links, found),
+    are_leaders(log, leaders),
+    are_missing(log, links, by_missing_id)
+  require origins.size == log.size, 0 <= a < log.size, 0 <= b < log.size
+  require is_origin(log, leaders, by_missing_id, found[a], origins[a]),
+    is_origin(log, leaders, by_missing_id, found[b], origins[b])
+  claim origins[a] < log.size and same_request(log, a, b) == (origins[a] == origins[b])
+
+  top_has_no_parent(log, links, found, a)
+  top_has_no_parent(log, links, found, b)
+  ancestry.circle_has_parent(log, links, found, a)
+  ancestry.circle_has_parent(log, links, found, b)
+  ancestry.requests_match(log, links, found, a, b)
+  prove every top in 0..log.size {
+    every other in 0..log.size {
+      if log[top].parent is none {
+        same_operation(log, top, other) == same_call(log, top, other)
+      }
+    }
+  }
+}
+
+// Attempts at one operation are in one request, and either both pass their work on or neither does.
+proof fn routes_match(log: [Attempt], links: [Link], found: [Ancestry], a: Int, b: Int, most: Int) {
+  require is_traced(log, links, found), 0 <= a < log.size, 0 <= b < log.size
+  decreases most
+  claim if same_operation_within(log, a, b, most) {
+    same_request(log, a, b) and passes_on(log, a) == passes_on(log, b)
+  }
+
+  ancestry.requests_match(log, links, found, a, b)
+  if links[a] is :parent(above_a) and links[b] is :parent(above_b) {
+    ancestry.requests_match(log, links, found, above_a, above_b)
+    if most > 0 { routes_match(log, links, found, above_a, above_b, most - 1) }
+  }
+}

@@ -1,0 +1,210 @@
+// Works out which attempts are the same work, whatever route their request took to each of them.
+import ./ancestry { Ancestry, Link, is_traced }
+import ./attempts { Attempt }
+import ./operations { Operation, is_grouped, is_in_order }
+import ./terms {
+  passes_on, same_by_any_route, same_call, same_operation, same_operation_within, same_request,
+}
+
+part proofs/routes
+
+// What tells work apart within one request. Work that's only being passed on goes by its route.
+type Work = named(layer: Str, operation: Str) | passed_on(leader: Size)
+
+// Returns the attempts at each piece of work, in order. It may leave out work that's safe, or that
+// was only tried once.
+pub fn group(
+  log: [Attempt],
+  links: [Link],
+  ancestries: [Ancestry],
+  grouped: [Operation],
+) -> List<List<Size>> {
+  proved require is_traced(log, links, ancestries), is_grouped(log, grouped)
+  claim are_whole(log, result) and every at in 0..log.size { is_covered(log, result, at) }
+
+  leaders = leaders_of(log, grouped)
+  origins = find_origins(log, links, ancestries, leaders)
+  prove every a in 0..log.size {
+    every b in 0..log.size {
+      same_by_any_route(log, a, b) == (origins[a] == origins[b] and same_within(log, leaders, a, b))
+    }
+  } by {
+    routes_match(log, links, ancestries, a, b, log.size)
+  }
+
+  // One map of all the log's work would be simpler, but it's much slower than one for each request.
+  var works = List<List<Size>>()
+  for origin, request in split_by_origin(origins) {
+    invariant are_whole(log, works)
+    invariant every at in 0..log.size {
+      if origins[at] < origin { is_covered(log, works, at) }
+    }
+
+    if request.size < 2 or request.all(at => log[at].is_safe_to_repeat) { continue }
+    works.append(split_by_work(log, links, leaders, request))
+  }
+
+  works
+}
+
+// For each attempt, returns the first at its operation.
+fn leaders_of(log: [Attempt], grouped: [Operation]) -> List<Size> {
+  proved require is_grouped(log, grouped)
+  claim are_leaders(log, result)
+
+  var leaders = List<Size>.filled(log.size, 0)
+  for index, operation in grouped {
+    invariant leaders.size == log.size
+    invariant every i in 0..index {
+      every at in grouped[i].attempts { has_leader(log, leaders, at) }
+    }
+
+    spec before = leaders
+    for k, at in operation.attempts {
+      invariant leaders.size == log.size and every i in 0..log.size {
+        leaders[i]
+          == if any j in 0..k { operation.attempts[j] == i } {
+            operation.attempts[0]
+          } else {
+            before[i]
+          }
+      }
+
+      leaders[at] = operation.attempts[0]
+    }
+
+    proof leader_is_given(log, operation.attempts, before, leaders)
+  }
+
+  prove every at in 0..log.size { has_leader(log, leaders, at) }
+  proof leaders_differ(log, grouped, leaders)
+  leaders
+}
+
+// For each attempt, returns one that stands for its request.
+fn find_origins(
+  log: [Attempt],
+  links: [Link],
+  ancestries: [Ancestry],
+  leaders: [Size],
+) -> List<Size> {
+  proved require is_traced(log, links, ancestries), are_leaders(log, leaders)
+  claim result.size == log.size and every origin in result { origin < log.size }
+  claim every a in 0..log.size {
+    every b in 0..log.size { same_request(log, a, b) == (result[a] == result[b]) }
+  }
+
+  var origins = List<Size>(), by_missing_id = Map<Str, Size>()
+  for at, ancestry in ancestries {
+    invariant are_missing(log, links, by_missing_id)
+    invariant origins.size == at and every i in 0..at {
+      is_origin(log, leaders, by_missing_id, ancestries[i], origins[i])
+    }
+
+    proof top_has_no_parent(log, links, ancestries, at)
+    origins.push(match ancestry {
+      :ends(top, _) if log[top].parent is some(id) => by_missing_id.get_or_insert(id, top)
+      :ends(top, _) => leaders[top]
+      :loops(circle, _) => circle
+    })
+  }
+
+  prove every a in 0..log.size {
+    every b in 0..log.size {
+      origins[a] < log.size and same_request(log, a, b) == (origins[a] == origins[b])
+    }
+  } by {
+    origins_match(log, links, ancestries, leaders, by_missing_id, origins, a, b)
+  }
+
+  origins
+}
+
+fn split_by_origin(origins: [Size]) -> List<List<Size>> {
+  proved require every origin in origins { origin < origins.size }
+  claim result.size == origins.size
+  claim every origin, request in result { has_origin(origins, origin, origins.size, request) }
+
+  var requests = List.filled(origins.size, List<Size>())
+  for at, origin in origins {
+    invariant requests.size == origins.size
+    invariant every other, request in requests { has_origin(origins, other, at, request) }
+
+    requests[origin].push(at)
+  }
+
+  requests
+}
+
+fn split_by_work(
+  log: [Attempt],
+  links: [Link],
+  leaders: [Size],
+  request: [Size],
+) -> List<List<Size>> {
+  proved require links.size == log.size,
+    every at, link in links { ancestry.is_link_of(log, at, link) }
+  proved require is_request(log, leaders, request)
+  claim are_whole(log, result) and every at in request { is_covered(log, result, at) }
+
+  var works = List<List<Size>>()
+  by_work = request.group_by(at => work_of(log, links, leaders, at))
+  prove every work, attempts in by_work {
+    is_whole_work(log, attempts) and attempts.all_distinct(at => at)
+  } by {
+    filter_is_work(log, links, leaders, request, work, attempts)
+  }
+
+  for _, attempts in by_work {
+    invariant are_whole(log, works)
+    invariant every work, done in by_work {
+      if not _rest.has(work) {
+        every at in done { is_covered(log, works, at) }
+      }
+    }
+
+    if attempts.size > 1 { works.push(in_order(log, attempts)) }
+  }
+
+  works
+}
+
+fn in_order(log: [Attempt], attempts: [Size]) -> List<Size> {
+  proved require is_whole_work(log, attempts), attempts.all_distinct(at => at)
+  claim is_permutation(result, attempts)
+  claim is_whole_work(log, result) and is_in_order(log, result)
+
+  attempts.sorted_by(at => (log[at].start, log[at].end, at))
+}
+
+fn work_of(log: [Attempt], links: [Link], leaders: [Size], at: Size) -> Work {
+  attempt = log[at]
+  if links[at] is :parent(up)
+      and log[up].layer == attempt.layer
+      and log[up].operation == attempt.operation {
+    :passed_on(leaders[at])
+  } else {
+    :named(attempt.layer, attempt.operation)
+  }
+}
+
+pub spec fn are_whole(log: [Attempt], works: [List<Size>]) -> Bool {
+  every attempts in works { is_whole_work(log, attempts) and is_in_order(log, attempts) }
+}
+
+pub spec fn is_whole_work(log: [Attempt], attempts: [Size]) -> Bool {
+  every a in attempts {
+    a < log.size and every b in 0..log.size { attempts.has(b) == same_by_any_route(log, a, b) }
+  }
+}
+
+// The attempt is in one of the lists, unless its work is safe or it's the only attempt at that.
+pub spec fn is_covered(log: [Attempt], works: [List<Size>], at: Int) -> Bool {
+  (any attempts in works { attempts.has(at) })
+    or (every other in 0..log.size {
+      if same_by_any_route(log, at, other) { log[other].is_safe_to_repeat }
+    })
+    or every other in 0..log.size {
+      if same_by_any_route(log, at, other) { other == at }
+    }
+}
