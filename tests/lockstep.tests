@@ -143,6 +143,64 @@ test "a client's separate calls don't add up to two waves" {
   })) == []
 }
 
+// Each of these clients has one call, with an attempt at each of the times.
+fn herd_of(names: [Text], starts: [Int]) -> List<List<Attempt>> {
+  names.map(name => calling(name, starts))
+}
+
+fn named(prefix: Str, count: Size) -> List<Text> {
+  List.filled_by(count, n => "{prefix}{n.zero_pad(3)}")
+}
+
+test "three herds that share their first wave are three groups" {
+  herds = [(named("a", 100), 200), (named("b", 100), 250), (named("c", 100), 300)]
+  expect groups(herds.flat_map(((names, last)) => herd_of(names, [0, 100, last])))
+    == herds.map(((names, last)) => group(names, [100, last]))[..]
+}
+
+// They retry together at `wave`, and then one by one from 300 ms on.
+fn others(count: Size, wave: Int) -> List<List<Attempt>> {
+  List.filled_by(count, n => calling("other{n}", [0, wave, 300 + 50 * n]))
+}
+
+test "a group of 20 clients only needs a quarter of those who went on" {
+  herd = herd_of(named("herd", 20), [0, 100, 200])
+  expect groups(herd + others(60, 100)) == [group(named("herd", 20), [100, 200])]
+  expect groups(herd + others(61, 100)) == []
+  expect groups(herd[..19] + others(20, 100)) == []
+}
+
+fn busy_client(starts: [Int]) -> List<List<Attempt>> {
+  List.filled_by(150, n => calling("busy", starts, "get{n}"))
+}
+
+test "a group needs its share of the clients, however many calls one of them has" {
+  few = busy_client([0, 50, 150]) + herd_of(["x", "y"], [0, 50, 150])
+  expect groups(few + others(4, 50)) == []
+  expect groups(few + others(3, 50)) == [group(["busy", "x", "y"], [50, 150])]
+}
+
+test "it needs its share of the calls too" {
+  expect groups(busy_client([0, 50, 900]) + herd_of(["x", "y", "z"], [0, 50, 150])) == []
+}
+
+// The same crowd, with three attempts a call.
+fn brief_crowd(size: Size, seed: Int) -> List<List<Attempt>> {
+  crowd(size, seed).map(call => copy call[..3])
+}
+
+test "a herd of 200 is found among 5,000 clients with full jitter" {
+  set_time_limit(120s)
+  names = named("herd", 200)
+  found = groups(brief_crowd(5000, each(1..=20)) + herd_of(names, [0, 50, 150]))
+  expect found.size == 1 and found[0].clients.size <= 250
+  expect names.all(name => found[0].clients.has(name))
+}
+
+test "one busy client doesn't get clients with full jitter named with it" {
+  expect groups(brief_crowd(1000, each(1..=20)) + busy_client([0, 50, 150])) == []
+}
+
 type Client = a | b | c | d
 type Wait = Int where 0 <= it <= 3
 
