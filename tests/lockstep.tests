@@ -281,3 +281,51 @@ test "that holds in every layer, for any options, and when calls change hands" (
     }
   }
 }
+
+// Some clients, which may be in other cohorts too. They all retry at 100 ms, and then go on to a
+// later wave together, unless `next` is 0.
+data Cohort {
+  first_client: FirstClient,
+  clients: CohortSize,
+  calls_each: CallsEach,
+  next: NextWave,
+}
+
+type FirstClient = Int where 0 <= it <= 90
+type CohortSize = Int where 1 <= it <= 25
+type CallsEach = Int where 1 <= it <= 4
+type NextWave = Int where 0 <= it <= 5
+type Cohorts = List<Cohort> where it.size <= 8
+
+fn clients_of(calls: [List<Attempt>]) -> List<Text> {
+  Set.of(calls.map(call => call[0].client)).keys().sorted()
+}
+
+test "those who stay together are a group just when they have their share of calls and clients" (
+  cohorts: Cohorts,
+  step_clients: Fewest,
+) {
+  var calls = List<List<Attempt>>()
+  for cohort in cohorts {
+    starts: List<Int> = if cohort.next == 0 { [0, 100] } else { [0, 100, 100 + 50 * cohort.next] }
+    for n in 0..cohort.clients * cohort.calls_each {
+      calls.push(calling("c{cohort.first_client + n % cohort.clients}", starts, "get{calls.size}"))
+    }
+  }
+
+  went_on = calls.filter(call => call.size == 3)
+  var expected = Map<List<Text>, List<Moment>>()
+  for wave, stayed in went_on.group_by(call => call[2].start) {
+    clients = clients_of(stayed)
+    share =
+      min(F64(stayed.size) / F64(went_on.size), F64(clients.size) / F64(clients_of(went_on).size))
+
+    if clients.size >= step_clients and share >= (if clients.size < 20 { 0.5 } else { 0.25 }) {
+      expected.get_or_insert(clients, [at_ms(100)]).push(wave)
+    }
+  }
+
+  found = groups(calls, Options { step_clients })
+  expect found.size == expected.size
+  for herd in found { expect expected.get(herd.clients)?.sorted() == herd.waves }
+}
