@@ -3,7 +3,6 @@
 ## Open questions about the spec
 - **Should work that's passed on through another layer be left out too?** Only an attempt whose own parent has its layer and name counts as passing the work on. So if an unsafe "buy 17" in app goes through a gateway and reaches app again under that name, it's flagged as a repeat of its grandparent, which is still running. The alternative is to leave out any attempt with such an ancestor, which would miss a real loop that does the work twice.
 - **Should what a passed-on attempt says count for the attempt that passed it on?** It doesn't, since it's left out of the wider matching. So a double charge by two routes is missed if only the passed-on attempts are marked unsafe, or if the first was reported as a failure although the attempt below it took effect. Rule 3 has that exception.
-- **How much evidence makes a group in step?** It has to be half of the calls that went on from a wave, or else stay together for longer. So with three attempts a call, 200 clients with no jitter are missed among 5,000 with full jitter, and so are three herds of 100 that share their first wave. And since calls are counted, one client with 150 calls and no jitter can get a few of 1,000 jittered clients named with it. The alternative is to count clients, and weigh a group against what the policy's jitter would give by chance.
 - **Should a log line with `retry_after` in place of `retry_after_ms` be refused?** It's skipped like any unknown field, so that hint is never checked. Refusing it would also turn away logs that keep the raw header under that name.
 
 ## Rules that must always hold
@@ -31,7 +30,7 @@
 - An attempt that's in a circle of parents isn't held to any caller, since one of the circle's links is false. Work below a circle is held to its ancestors as far as the first one in it.
 - A repeated id is refused even if the two attempts are identical.
 - The worst case is for one operation, with no tolerance. A layer's deadline lowers it if the shortest waits don't all fit. A caller's deadline doesn't lower it for the layers below, so it may be higher than any real run.
-- A group in step is within one layer, and first attempts don't count toward it. It has to be at least half of the calls that went on from its previous wave. If it has only just split from a larger crowd, it has to be twice the usual size, or stay together for one more wave.
+- A group in step is within one layer, and first attempts don't count toward it. Those who stay together without their share of a crowd are followed further, and then held to a share of their own number. Just after that split, a group has to be twice the usual size, or stay together for one more wave.
 - A group's waves are linked by retries of the same calls, so clients that retry each call only once are never in step.
 - Each retry is in just one wave, and the closest retries are joined first. So an unrelated retry just outside a herd can split its wave, and hide a small herd.
 - If a call changes hands, each client's own retries of it are followed separately in finding groups.

@@ -149,11 +149,13 @@ type Pack { members: List<Size>, waves: List<Moment>, just_left_crowd: Bool = fa
 
 // Returns each herd's clients, in order, and the waves that they shared.
 //
-// A large crowd has a few that land together twice by chance, so a herd has to be at least half of
-// those who went on from its last wave. Fewer than that may still be a herd within a crowd, so
-// they're followed further. But a crowd breaks into many such packs, and one of them may be lucky,
-// so a pack that has just left one has to be twice the usual size, or else stay together once more.
-// A pack that's followed halves at least every other wave, which keeps the search short.
+// A large crowd has a few that land together twice by chance, so a herd has to have its share of
+// those who went on from its last wave. That's of the calls and of the clients, or one client with
+// many calls would make a herd of anyone who landed beside it. Fewer than that may still be a herd
+// within a crowd, so they're followed further. But a crowd breaks into many such packs, and one of
+// them may be lucky, so a pack that has just left one has to be twice the usual size, or else stay
+// together once more. A pack that's followed loses half of its calls or its clients at least every
+// other wave, which keeps the search short.
 fn find_herds(retries: [Retry], min_clients: GroupSize) -> Map<List<Str>, Set<Moment>> {
   proved require are_chained(retries)
   claim every clients, shared in result { is_herd(retries, min_clients, clients, shared) }
@@ -172,6 +174,7 @@ fn find_herds(retries: [Retry], min_clients: GroupSize) -> Map<List<Str>, Set<Mo
 
     went_on: List<Size> = pack.members.filter(at => retries[at].has_next).map(at => at + 1)
     prove every at in went_on { was_in(retries, at, pack.waves) }
+    clients_who_went_on = Set.of(went_on.map(at => retries[at].client)).size
     for wave, members in went_on.group_by(at => retries[at].wave) {
       invariant every other in packs { is_pack(retries, other) }
       invariant every names, starts in herds { is_herd(retries, min_clients, names, starts) }
@@ -190,7 +193,8 @@ fn find_herds(retries: [Retry], min_clients: GroupSize) -> Map<List<Str>, Set<Mo
       }
 
       prove clients.all_distinct(client => client)
-      if members.size * 2 < went_on.size {
+      parts = parts_for(clients.size)
+      if members.size * parts < went_on.size or clients.size * parts < clients_who_went_on {
         packs.push(Pack { members, waves: shared, just_left_crowd: true })
       } else if pack.just_left_crowd and clients.size / 2 < min_clients {
         packs.push(Pack { members, waves: shared })
@@ -201,6 +205,11 @@ fn find_herds(retries: [Retry], min_clients: GroupSize) -> Map<List<Str>, Set<Mo
   }
 
   herds
+}
+
+// A group has to be at least one part in this many. A large one is less likely to be chance.
+fn parts_for(clients: Size) -> Int {
+  if clients >= 20 { 4 } else { 2 }
 }
 
 // Enough different clients each retried in every one of two or more waves. Windows can overlap, so

@@ -121,7 +121,7 @@ fn scattering(count: Size, wave: Int) -> List<List<Attempt>> {
   List.filled_by(count, n => calling("left{wave}-{n}", [0, wave, 10 * wave + 50 * n]))
 }
 
-test "a group is at least half of those who went on, however many stopped" {
+test "a small group is at least half of those who went on, however many stopped" {
   herd = ["a", "b", "c"].map(client => calling(client, [0, 100, 300]))
   stopped = List.filled_by(7, n => calling("stopped{n}", [0, 100]))
   expect groups(herd + stopped + scattering(3, 100)) == [group(["a", "b", "c"], [100, 300])]
