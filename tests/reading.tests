@@ -92,3 +92,23 @@ test "a refusal says which line and field are wrong" {
 
   expect message.starts_with("line 2: ") and message.contains("retry_after_ms")
 }
+
+fn hinted(fields: Str) -> Text { line(`"outcome":"unknown",` + fields) }
+
+fn refusal(text: Str) -> Text {
+  _ = parse_log(text) catch e { return "{e}" }
+  "accepted"
+}
+
+test "a hint under the wrong name is refused, with the name to use" {
+  bad = hinted(each(`"retry_after": 30`, `"retry_after": "30", "retry_after_ms": null`))
+  text = line(`"outcome":"success"`) + "\n" + bad
+  expect parse_log(text) fails BadLine { line: 2, .. }
+  expect refusal(text).starts_with("line 2: ") and refusal(text).contains("retry_after_ms")
+}
+
+test "the raw header may be kept beside the hint, or be null" {
+  expect parse_log(hinted(`"retry_after": "30", "retry_after_ms": 30000`))
+    == [Attempt { ..plain, retry_after: 30s }]
+  expect parse_log(hinted(`"retry_after": null`)) == [plain]
+}
