@@ -112,3 +112,48 @@ test "the raw header may be kept beside the hint, or be null" {
     == [Attempt { ..plain, retry_after: 30s }]
   expect parse_log(hinted(`"retry_after": null`)) == [plain]
 }
+
+test "a line is refused just when it would lose a hint, however that's written" {
+  name = each(`"retry_after"`, `"retry_after" `, `"retry\u005Fafter"`, `"\u0072etry_after"`)
+  values = each(
+    "",
+    "null",
+    "null|null",
+    "0",
+    "1e999",
+    "false",
+    `""`,
+    `"null"`,
+    `"Wed, 21 Oct 2026 07:28:00 GMT"`,
+    "[]",
+    `{"seconds":30}`,
+    "30|null",
+    "null|30",
+  )
+    .split('|')
+    .filter(value => value != "")
+
+  right = each("", "null", "0", "30000")
+
+  // None of these is a hint, and nor is any a reason to refuse the line.
+  other = each(
+    Text(`"host":7,"host":8`),
+    `"headers":{"retry_after":30},"note":"retry_after"`,
+    `"x_retry_after":30,"retry_after_s":30,"note":"\"retry_after\":30 \ud800"`,
+    `"deep":` + "[".repeat(200) + "]".repeat(200),
+  )
+
+  var fields = values.map(value => "{name}: {value}") + [other]
+  if right != "" {
+    fields.insert(each(0, fields.size), `"retry_after_ms":` + right)
+  }
+
+  text = hinted(fields.join(","))
+  if right.to_int() is some(ms) {
+    expect parse_log(text) == [Attempt { ..plain, retry_after: ms * 1ms }]
+  } else if values.all(value => value == "null") {
+    expect parse_log(text) == [plain]
+  } else {
+    expect refusal(text).starts_with("line 1: ") and refusal(text).contains("retry_after_ms")
+  }
+}
