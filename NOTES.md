@@ -3,7 +3,6 @@
 ## Open questions about the spec
 - **Should work that's passed on through another layer be left out too?** Only an attempt whose own parent has its layer and name counts as passing the work on. So if an unsafe "buy 17" in app goes through a gateway and reaches app again under that name, it's flagged as a repeat of its grandparent, which is still running. The alternative is to leave out any attempt with such an ancestor, which would miss a real loop that does the work twice.
 - **Should what a passed-on attempt says count for the attempt that passed it on?** It doesn't, since it's left out of the wider matching. So a double charge by two routes is missed if only the passed-on attempts are marked unsafe, or if the first was reported as a failure although the attempt below it took effect. Rule 3 has that exception.
-- **Should a log line with `retry_after` in place of `retry_after_ms` be refused?** It's skipped like any unknown field, so that hint is never checked. Refusing it would also turn away logs that keep the raw header under that name.
 
 ## Rules that must always hold
 1. A wait inside my policy's random range is never called too short or too long.
@@ -36,3 +35,4 @@
 - If a call changes hands, each client's own retries of it are followed separately in finding groups.
 - A herd that's spread over more than the window, or that loses members between waves, is reported as several groups, which may overlap. If its members drift apart by more than the window, as when replies take varying times, it may not be reported at all.
 - An attempt's JSON may have unknown fields, and a policy's may not. A policy with no `max_attempts` has no limit.
+- Only a `retry_after` at the top level of a line gets it refused, whatever its type. If the name is repeated, any value but null counts.

@@ -276,7 +276,8 @@ pub fn worst_case(chain: [Policy]) -> Bound {
   bound
 }
 
-// Reads a log with one JSON object on each line. Blank lines and unknown fields are skipped.
+// Reads a log with one JSON object on each line. Blank lines and unknown fields are skipped, but a
+// line that has `retry_after` and no `retry_after_ms` is refused, since its hint would be lost.
 pub fn parse_log(text: Str) -> List<Attempt> fails BadLine { reading.parse_log(text) }
 
 // Reads a JSON array of policies.

@@ -104,7 +104,7 @@ test "a hint under the wrong name is refused, with the name to use" {
   bad = hinted(each(`"retry_after": 30`, `"retry_after": "30", "retry_after_ms": null`))
   text = line(`"outcome":"success"`) + "\n" + bad
   expect parse_log(text) fails BadLine { line: 2, .. }
-  expect refusal(text).starts_with("line 2: ") and refusal(text).contains("retry_after_ms")
+  expect refusal(text) == `line 2: "retry_after": isn't read, so use retry_after_ms`
 }
 
 test "the raw header may be kept beside the hint, or be null" {
