@@ -12,14 +12,6 @@ pub fn find_refusals(log: [Attempt], order: [Size]) -> List<Finding> {
   claim every at in order { has_refusal_found(log, result, at) }
   claim every found in result { is_true_repeat(log, found.at, found.problem) }
 
-  prove every k in 0..order.size {
-    every earlier in 0..log.size {
-      if retries_refusal(log, order[k], earlier) { follows_permanent_error(log, order, k) }
-    }
-  } by {
-    operations.earlier_is_before(log, order, k, earlier)
-  }
-
   after_permanent_errors(log, order)
 }
 

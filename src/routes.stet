@@ -54,7 +54,6 @@ fn leaders_of(log: [Attempt], grouped: [Operation]) -> List<Size> {
 
   var leaders = List<Size>.filled(log.size, 0)
   for index, operation in grouped {
-    invariant leaders.size == log.size
     invariant every i in 0..index {
       every at in grouped[i].attempts { has_leader(log, leaders, at) }
     }
@@ -76,7 +75,6 @@ fn leaders_of(log: [Attempt], grouped: [Operation]) -> List<Size> {
     proof leader_is_given(log, operation.attempts, before, leaders)
   }
 
-  prove every at in 0..log.size { has_leader(log, leaders, at) }
   proof leaders_differ(log, grouped, leaders)
   leaders
 }
@@ -96,7 +94,6 @@ fn find_origins(
 
   var origins = List<Size>(), by_missing_id = Map<Str, Size>()
   for at, ancestry in ancestries {
-    invariant are_missing(log, links, by_missing_id)
     invariant origins.size == at and every i in 0..at {
       is_origin(log, leaders, by_missing_id, ancestries[i], origins[i])
     }
@@ -126,13 +123,7 @@ fn split_by_origin(origins: [Size]) -> List<List<Size>> {
   claim every origin, request in result { has_origin(origins, origin, origins.size, request) }
 
   var requests = List.filled(origins.size, List<Size>())
-  for at, origin in origins {
-    invariant requests.size == origins.size
-    invariant every other, request in requests { has_origin(origins, other, at, request) }
-
-    requests[origin].push(at)
-  }
-
+  for at, origin in origins { requests[origin].push(at) }
   requests
 }
 

@@ -164,6 +164,7 @@ pub spec fn is_in_circle(log: [Attempt], at: Int) -> Bool {
   leads_to(log, at, at, log.size)
 }
 
+// Any number of links, since `any` over a plain Int stops at 64 bits.
 pub spec data Steps { count: Int }
 
 pub spec fn reaches(log: [Attempt], from: Int, to: Int) -> Bool {

@@ -275,9 +275,4 @@ proof fn path_climbs(links: [Link], path: [Size], end: Int, k: Int) {
   claim climbs_within(links, path[k], end, path.size - k) and climbs_to(links, path[k], end)
 
   if k + 1 < path.size { path_climbs(links, path, end, k + 1) }
-  climbs_in(links, path[k], end, Steps { count: path.size - k })
-}
-
-proof fn climbs_in(links: [Link], from: Int, to: Int, steps: Steps) {
-  claim if climbs_within(links, from, to, steps.count) { climbs_to(links, from, to) }
 }

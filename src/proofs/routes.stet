@@ -62,7 +62,6 @@ proof fn leaders_differ(log: [Attempt], grouped: [Operation], leaders: [Size]) {
     is_symmetric(log, b, leaders[b], log.size)
     if grouped.first_where(operation => operation.attempts.has(a)) is some(operation) {
       prove operation.attempts.has(leaders[a])
-      prove operation.attempts.has(b)
     }
   }
 }
@@ -169,18 +168,10 @@ proof fn origins_match(
     is_origin(log, leaders, by_missing_id, found[b], origins[b])
   claim origins[a] < log.size and same_request(log, a, b) == (origins[a] == origins[b])
 
-  top_has_no_parent(log, links, found, a)
-  top_has_no_parent(log, links, found, b)
+  // The attempt that names a circle has a parent, so it isn't the top of any chain.
   ancestry.circle_has_parent(log, links, found, a)
   ancestry.circle_has_parent(log, links, found, b)
   ancestry.requests_match(log, links, found, a, b)
-  prove every top in 0..log.size {
-    every other in 0..log.size {
-      if log[top].parent is none {
-        same_operation(log, top, other) == same_call(log, top, other)
-      }
-    }
-  }
 }
 
 // Attempts at one operation are in one request, and either both pass their work on or neither does.
@@ -192,8 +183,7 @@ proof fn routes_match(log: [Attempt], links: [Link], found: [Ancestry], a: Int, 
   }
 
   ancestry.requests_match(log, links, found, a, b)
-  if links[a] is :parent(above_a) and links[b] is :parent(above_b) {
-    ancestry.requests_match(log, links, found, above_a, above_b)
-    if most > 0 { routes_match(log, links, found, above_a, above_b, most - 1) }
+  if most > 0 and links[a] is :parent(above_a) and links[b] is :parent(above_b) {
+    routes_match(log, links, found, above_a, above_b, most - 1)
   }
 }
