@@ -187,11 +187,11 @@ fn find_violations(
   claim flags_exactly(log, declared, tolerance, result) and are_accurate(log, declared, result)
 
   received = hints.find_all(log, grouped)
-  unsafe = repeats.find_unsafe(log, routes.group(log, links, ancestries, grouped))
-  repeated = check_operations(log, declared, grouped, received, tolerance)
+  repeated = repeats.find(log, grouped, routes.group(log, links, ancestries, grouped))
+  paced = check_calls(log, declared, grouped, received, tolerance)
   early = hints.ignored(log, received, tolerance)
   late = abandoned.outlived_callers(log, links, ancestries, tolerance)
-  findings = unsafe + repeated + early + late
+  findings = repeated + paced + early + late
   prove are_fair(log, declared, tolerance, findings)
   prove every at, attempt in log {
     every kind: Kind {
@@ -205,7 +205,7 @@ fn find_violations(
   violations.in_log_order(log, findings)
 }
 
-fn check_operations(
+fn check_calls(
   log: [Attempt],
   declared: [Policy],
   grouped: [operations.Operation],
@@ -215,7 +215,6 @@ fn check_operations(
   proved require operations.is_grouped(log, grouped),
     operations.has_policies(log, declared, grouped)
   proved require hints.are_strongest(log, received)
-  claim every at in 0..log.size { repeats.has_refusal_found(log, result, at) }
   claim every at in 0..log.size { is_paced(log, declared, tolerance, result, at) }
   claim are_fair(log, declared, tolerance, result)
 
@@ -224,21 +223,15 @@ fn check_operations(
   for index, operation in grouped {
     invariant are_fair(log, declared, tolerance, findings)
     invariant every i in 0..index {
-      every at in grouped[i].attempts {
-        repeats.has_refusal_found(log, findings, at)
-          and is_paced(log, declared, tolerance, findings, at)
-      }
+      every at in grouped[i].attempts { is_paced(log, declared, tolerance, findings, at) }
     }
 
     spec before = findings
-    findings.append(repeats.find_refusals(log, operation.attempts))
-
     policy = declared[operation.layer]
     schedule = schedules[operation.layer]
     for number, call in operation.calls {
       invariant are_fair(log, declared, tolerance, findings)
       invariant every found in before { findings.has(found) }
-      invariant every at in operation.attempts { repeats.has_refusal_found(log, findings, at) }
       invariant every i in 0..number {
         every at in operation.calls[i] { is_paced(log, declared, tolerance, findings, at) }
       }

@@ -2,20 +2,51 @@
 // order, so it sees a repeat that came from a caller's retry too.
 import ./attempts { Attempt }
 import ./offenses { repeats_unsafely, retries_refusal }
-import ./operations { Operation, is_grouped, is_in_order, is_whole_operation }
-import ./routes { is_whole_work }
+import ./operations { Operation, is_grouped }
+import ./routes
 import ./violations { Finding, Problem, is_found }
 
-// A permanent error only binds its own route.
-pub fn find_refusals(log: [Attempt], order: [Size]) -> List<Finding> {
-  proved require is_whole_operation(log, order), is_in_order(log, order)
-  claim every at in order { has_refusal_found(log, result, at) }
+// A permanent error only binds its own route, while unsafe work is matched by any.
+pub fn find(log: [Attempt], grouped: [Operation], works: [List<Size>]) -> List<Finding> {
+  proved require is_grouped(log, grouped), routes.are_whole(log, works)
+  proved require every at in 0..log.size { routes.is_covered(log, works, at) }
+  claim every at in 0..log.size {
+    has_refusal_found(log, result, at) and has_unsafe_found(log, result, at)
+  }
+
   claim every found in result { is_true_repeat(log, found.at, found.problem) }
 
-  after_permanent_errors(log, order)
+  find_refusals(log, grouped) + find_unsafe(log, works)
 }
 
-pub fn find_unsafe(log: [Attempt], works: [List<Size>]) -> List<Finding> {
+fn find_refusals(log: [Attempt], grouped: [Operation]) -> List<Finding> {
+  proved require is_grouped(log, grouped)
+  claim every at in 0..log.size { has_refusal_found(log, result, at) }
+  claim every found in result { is_true_repeat(log, found.at, found.problem) }
+
+  var findings = List<Finding>()
+  for index, operation in grouped {
+    invariant every found in findings { is_true_repeat(log, found.at, found.problem) }
+    invariant every i in 0..index {
+      every at in grouped[i].attempts { has_refusal_found(log, findings, at) }
+    }
+
+    order = operation.attempts
+    prove every k in 0..order.size {
+      every earlier in 0..log.size {
+        if retries_refusal(log, order[k], earlier) { follows_permanent_error(log, order, k) }
+      }
+    } by {
+      operations.earlier_is_before(log, order, k, earlier)
+    }
+
+    findings.append(after_permanent_errors(log, order))
+  }
+
+  findings
+}
+
+fn find_unsafe(log: [Attempt], works: [List<Size>]) -> List<Finding> {
   proved require routes.are_whole(log, works),
     every at in 0..log.size { routes.is_covered(log, works, at) }
   claim every at in 0..log.size { has_unsafe_found(log, result, at) }

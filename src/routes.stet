@@ -2,9 +2,7 @@
 import ./ancestry { Ancestry, Link, is_traced }
 import ./attempts { Attempt }
 import ./operations { Operation, is_grouped, is_in_order }
-import ./terms {
-  passes_on, same_by_any_route, same_call, same_operation, same_operation_within, same_request,
-}
+import ./terms { passes_on, same_by_any_route, same_operation, same_operation_within, same_request }
 
 part proofs/routes
 

@@ -1,5 +1,5 @@
-import polite { Attempt, Outcome }
-import ./helpers { lenient_layers, problems, tried, under }
+import polite { Attempt, Outcome, Policy }
+import ./helpers { lenient, lenient_layers, problems, tried, under }
 
 fn charge(id: Str, start: Int, end: Int, outcome: Outcome = :transient) -> Attempt {
   Attempt { ..tried(id, start, end, outcome), operation: "charge", is_safe_to_repeat: false }
@@ -100,4 +100,14 @@ test "an unsafe repeat from a caller's retry is flagged when the parents loop" {
 test "so is a retry after a permanent error" {
   expect problems(below_circle(tried("c1", 2, 8, :permanent), tried("c2", 22, 28)))
     == [("c2", :after_permanent_error("c1"))]
+}
+
+test "an attempt's repeats are listed before its other problems, with a permanent error first" {
+  log = [charge("a", 0, 10, :unknown), charge("b", 10, 20, :permanent), charge("c", 20, 30)]
+  expect problems(log, [Policy { ..lenient("app"), max_attempts: 2 }]) == [
+    ("b", :unsafe_repeat("a")),
+    ("c", :after_permanent_error("b")),
+    ("c", :unsafe_repeat("a")),
+    ("c", :too_many_attempts(3, 2)),
+  ]
 }
