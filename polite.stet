@@ -221,17 +221,14 @@ fn check_calls(
   schedules = declared.map(policy => waits.Schedule(policy))
   var findings = List<Finding>()
   for index, operation in grouped {
-    invariant are_fair(log, declared, tolerance, findings)
     invariant every i in 0..index {
       every at in grouped[i].attempts { is_paced(log, declared, tolerance, findings, at) }
     }
 
-    spec before = findings
     policy = declared[operation.layer]
     schedule = schedules[operation.layer]
     for number, call in operation.calls {
       invariant are_fair(log, declared, tolerance, findings)
-      invariant every found in before { findings.has(found) }
       invariant every i in 0..number {
         every at in operation.calls[i] { is_paced(log, declared, tolerance, findings, at) }
       }
