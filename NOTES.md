@@ -1,17 +1,18 @@
 # Notes
 
 ## Open questions about the spec
-- **Should work that's passed on through another layer be left out too?** Only an attempt whose own parent has its layer and name counts as passing the work on. So if an unsafe "buy 17" in app goes through a gateway and reaches app again under that name, it's flagged as a repeat of its grandparent, which is still running. The alternative is to leave out any attempt with such an ancestor, which would miss a real loop that does the work twice.
-- **Should what a passed-on attempt says count for the attempt that passed it on?** It doesn't, since it's left out of the wider matching. So a double charge by two routes is missed if only the passed-on attempts are marked unsafe, or if the first was reported as a failure although the attempt below it took effect. Rule 3 has that exception.
+None.
 
 ## Rules that must always hold
 1. A wait inside my policy's random range is never called too short or too long.
 2. Retrying after a permanent error is always flagged, whatever the policy or the tolerance.
 3. Repeating unsafe work that may have been done is always flagged, by any route within a request, whatever the policy or the tolerance.
 4. Each attempt belongs to exactly one original request, or is listed as an orphan.
-5. A client that keeps to its policy, its server's hints and its caller's patience, and gives different work different names, is never accused.
+5. A client that keeps to its policy and budget, its servers' hints and its caller's patience, and gives different work different names, is never accused.
 6. If nobody breaks a policy, no operation is tried more often than the worst case says.
 7. Clients are only said to retry in step if they really did retry together, more than once.
+8. An attempt sent to a server that had asked that client to stay away is always flagged, allowing for the tolerance, and so is every retry over budget.
+9. Each attempt counts in exactly one verdict, and a client is called polite exactly when it has no violation.
 
 ## Other rules
 - A wait runs from the end of the call's previous attempt. So overlapping (hedged) attempts count as a wait that's too short.
@@ -20,9 +21,14 @@
 - Jitter is applied after `max_wait`, so `spread` and `added` may go past it. A range's ends are rounded outward to microseconds.
 - A `decorrelated` wait is held to the widest range for its retry, and not to the wait before it.
 - A hint outranks the random range. A wait that's inside the range but shorter than a hint is accepted as a wait, and flagged as an ignored hint.
-- A hint binds later attempts at the same operation, and not the client's other work, since the log doesn't name servers. It lengthens the longest wait by as much as remains of it, and never shortens the shortest.
+- A hint never shortens the shortest wait, and never extends a deadline.
+- A hint at an operation binds whichever client tries that operation next. A hint from other work only binds the client that got it.
+- Servers' names are compared exactly, and an empty one is a name like any other.
+- If a call changes hands, each retry counts in the budget and the verdict of the client that made it, even if that client didn't make the first attempt.
 - A caller's retry that redoes lower work is a repeat. So the rules on permanent errors, unsafe operations and hints look across a caller's retries. Limits, waits and deadlines start again for each of them.
 - Work is unsafe if any of its attempts says so, by any route. Repeating it after a success is flagged, while repeating safe work is just another retry.
+- Only an attempt whose direct parent has its layer and name counts as passing work on.
+- What a passed-on attempt says, of its outcome or of being unsafe, doesn't count for its parent. Rule 3 has that exception.
 - For unsafe repeats, orphans are one request if their parents lead to the same missing id, or to the same circle. An attempt that's its own parent counts as passing its work on.
 - A caller has given up when its attempt ends in anything but success. Work that outlives a success is a background job, and is only flagged if it outlives a caller further up that gave up.
 - Work is held to the first of its ancestors to give up, however far above it that is.
