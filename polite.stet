@@ -7,6 +7,7 @@ import ./src/abandoned
 import ./src/ancestry
 import ./src/attempts
 import ./src/attribution
+import ./src/clients
 import ./src/hints
 import ./src/input
 import ./src/lockstep
@@ -20,6 +21,7 @@ import ./src/reading
 import ./src/repeats
 import ./src/routes
 import ./src/terms { has_request, is_previous, policy_of, retry_of, tries_of }
+import ./src/verdicts
 import ./src/violations { Finding, Kind, is_about, is_flagged, is_found }
 import ./src/waits
 import ./src/worst_cases
@@ -42,6 +44,7 @@ pub type WaitRange = waits.WaitRange
 
 pub type Violation = violations.Violation
 pub type Problem = violations.Problem
+pub type Verdict = verdicts.Verdict
 pub type LayerLoad = multiplication.LayerLoad
 pub type Lockstep = lockstep.Lockstep
 pub type GroupSize = lockstep.GroupSize
@@ -64,6 +67,8 @@ pub data Report {
   // The ids of the attempts that each original request caused, in any layer, in the log's order.
   requests: Map<Request, List<Text>>,
   orphans: List<Orphan>,
+  // Those with the most flagged attempts are first, and ties go by first appearance in the log.
+  clients: List<Verdict>,
 }
 
 // Audits a log, whose order only matters among attempts with the same start and end. Each layer in
@@ -156,7 +161,11 @@ pub fn audit(log: [Attempt], declared: [Policy], options: Options = Options {}) 
   proof ancestry.links_give_tops(log, links, ancestries)
   grouped = operations.group(log, layers, links, ancestries)
   attribution.Attribution { requests, orphans } = attribution.attribute(log, ancestries)
-  flagged = find_violations(log, declared, links, ancestries, grouped, options.tolerance)
+  by_client = clients.group(log, layers)
+  is_retry = operations.mark_retries(log, grouped)
+  findings = find_problems(log, declared, links, ancestries, grouped, options.tolerance)
+  judged = verdicts.judge(log, by_client, is_retry, findings)
+  flagged = violations.in_log_order(log, findings)
   proof fair_waits_are_accepted(log, declared, grouped, options.tolerance, flagged)
   loads = multiplication.measure(grouped, declared)
   proof if options.tolerance == 0s and keeps_policies(log, flagged) {
@@ -170,39 +179,30 @@ pub fn audit(log: [Attempt], declared: [Policy], options: Options = Options {}) 
     in_step: lockstep.find(log, grouped, declared, options.step_window, options.step_clients),
     requests,
     orphans,
+    clients: judged,
   }
 }
 
-fn find_violations(
+fn find_problems(
   log: [Attempt],
   declared: [Policy],
   links: [ancestry.Link],
   ancestries: [ancestry.Ancestry],
   grouped: [operations.Operation],
   tolerance: Span,
-) -> List<Violation> {
+) -> List<Finding> {
   proved require input.has_distinct_ids(log), ancestry.is_traced(log, links, ancestries)
   proved require operations.is_grouped(log, grouped),
     operations.has_policies(log, declared, grouped)
-  claim flags_exactly(log, declared, tolerance, result) and are_accurate(log, declared, result)
+  claim are_fair(log, declared, tolerance, result)
+    and are_complete(log, declared, tolerance, result)
 
   received = hints.find_all(log, grouped)
   repeated = repeats.find(log, grouped, routes.group(log, links, ancestries, grouped))
   paced = check_calls(log, declared, grouped, received, tolerance)
   early = hints.ignored(log, received, tolerance)
   late = abandoned.outlived_callers(log, links, ancestries, tolerance)
-  findings = repeated + paced + early + late
-  prove are_fair(log, declared, tolerance, findings)
-  prove every at, attempt in log {
-    every kind: Kind {
-      if policy_of(declared, attempt) is some(policy)
-          and is_guilty(log, policy, tolerance, at, kind) {
-        is_found(findings, at, kind)
-      }
-    }
-  }
-
-  violations.in_log_order(log, findings)
+  repeated + paced + early + late
 }
 
 fn check_calls(

@@ -6,6 +6,16 @@ import printf
 fn describe(report: Report) -> List<Text> {
   var lines: List<Text> = ["Original requests: {report.requests.size}"]
   for violation in report.violations { lines.push("Violation: {violation}") }
+  impolite = report.clients.filter(verdict => not verdict.is_polite())
+  lines.push("Polite clients: {report.clients.size - impolite.size} of {report.clients.size}")
+  for verdict in impolite {
+    lines.push(
+      "Not polite: {verdict.client} in {verdict.layer}, with"
+        + " {verdict.attempts.with_noun("attempt", "attempts")},"
+        + " {verdict.retries.with_noun("retry", "retries")} and {verdict.flagged} flagged"
+    )
+  }
+
   for load in report.layers {
     lines.push(
       "Layer {load.layer}: {load.attempts} attempts, x{load.own_factor().to_fixed(1)} here"

@@ -214,6 +214,16 @@ fn calls_of(log: [Attempt], links: [Link], attempts: [Size]) -> List<List<Size>>
   calls
 }
 
+// For each attempt, says whether it's a retry, which is any but the first of its call.
+pub fn mark_retries(log: [Attempt], grouped: [Operation]) -> List<Bool> {
+  var is_retry = List.filled(log.size, true)
+  for operation in grouped {
+    for call in operation.calls { is_retry[call[0]] = false }
+  }
+
+  is_retry
+}
+
 fn scope_of(attempt: Attempt, caller: Size?) -> Scope {
   if caller is some(above) { return :operation(above) }
   if attempt.parent is some(id) { :parent_id(id) } else { :client(attempt.client) }

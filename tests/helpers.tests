@@ -16,6 +16,13 @@ pub fn tried(id: Str, start: Int, end: Int, outcome: Outcome = :transient) -> At
   }
 }
 
+// The same for a named operation. It takes no time, unless it's given an end.
+pub fn sent(id: Str, operation: Str, start: Int, end: Int? = none) -> Attempt {
+  Attempt { ..tried(id, start, end else start), operation }
+}
+
+pub fn by(client: Str, attempt: Attempt) -> Attempt { Attempt { ..attempt, client } }
+
 // The same attempt, made by a lower layer as it serves `parent`.
 pub fn under(parent: Str, layer: Str, attempt: Attempt) -> Attempt {
   Attempt { ..attempt, parent, layer, client: "{layer}-1" }
@@ -27,6 +34,9 @@ pub fn lenient(layer: Str) -> Policy {
 }
 
 pub const lenient_layers = [lenient("app"), lenient("api"), lenient("db")]
+
+pub const three_tries =
+  ["app", "db"].map(layer => Policy { layer, max_attempts: 3, first_wait: 100ms })
 
 // Audits a log, and returns each problem with its attempt's id.
 pub fn problems(

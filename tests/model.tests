@@ -1,8 +1,8 @@
 // Compares whole audits with a slow model that's written from the rules, and shares no code with
 // the package.
 import polite {
-  Attempt, Bound, Factor, Jitter, Options, Orphan, Outcome, Policy, Problem, Request, WaitRange,
-  audit,
+  Attempt, Bound, Factor, Jitter, Options, Orphan, Outcome, Policy, Problem, Request, Verdict,
+  WaitRange, audit,
 }
 import random { Rng }
 import ./helpers { at_ms }
@@ -144,6 +144,12 @@ fn earlier_with(log: [Attempt], keys: [Text], at: Size) -> List<Attempt> {
 
   before
 }
+
+fn is_retry(log: [Attempt], paths: [Text], at: Size) -> Bool {
+  earlier_with(log, paths, at).any(other => other.parent == log[at].parent)
+}
+
+fn has_same_client(a: Attempt, b: Attempt) -> Bool { a.layer == b.layer and a.client == b.client }
 
 // `before` has the operation's earlier attempts.
 fn refusal_problems(this: Attempt, before: [Attempt]) -> Choices {
@@ -330,4 +336,27 @@ test "the requests, orphans and loads are the model's" (size: LogSize, seed: Int
     expect chains.map(steps => steps.map(step => step.layer)).find(load.worst_chain) is some(index)
       and bounds[index] == worst
   }
+}
+
+test "the verdicts are the model's" (size: LogSize, seed: Int) {
+  var rng = random.new(seed)
+  log = tangled_log(edit rng, size)
+  report = audit(log, drawn_policies(edit rng))
+  paths = log.map(attempt => path(log, attempt))
+  var expected = List<Verdict>()
+  for first, attempt in log {
+    own = List.filled_by(size, at => at).filter(at => has_same_client(log[at], attempt))
+    if own[0] != first { continue }
+    verdict = Verdict {
+      layer: attempt.layer,
+      client: attempt.client,
+      attempts: own.size,
+      retries: own.count(at => is_retry(log, paths, at)),
+      flagged: own.count(at => report.violations.any(v => v.attempt == log[at].id)),
+    }
+
+    expected.insert(expected.count(other => other.flagged >= verdict.flagged), verdict)
+  }
+
+  expect report.clients == expected
 }

@@ -8,6 +8,22 @@ spec fn are_fair(log: [Attempt], declared: [Policy], tolerance: Span, findings: 
   }
 }
 
+spec fn are_complete(
+  log: [Attempt],
+  declared: [Policy],
+  tolerance: Span,
+  findings: [Finding],
+) -> Bool {
+  every at, attempt in log {
+    every kind: Kind {
+      if policy_of(declared, attempt) is some(policy)
+          and is_guilty(log, policy, tolerance, at, kind) {
+        is_found(findings, at, kind)
+      }
+    }
+  }
+}
+
 spec fn is_paced(
   log: [Attempt],
   declared: [Policy],
