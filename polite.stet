@@ -163,7 +163,7 @@ pub fn audit(log: [Attempt], declared: [Policy], options: Options = Options {}) 
   attribution.Attribution { requests, orphans } = attribution.attribute(log, ancestries)
   by_client = clients.group(log, layers)
   is_retry = operations.mark_retries(log, grouped)
-  findings = find_problems(log, declared, links, ancestries, grouped, options.tolerance)
+  findings = find_problems(log, declared, links, ancestries, grouped, by_client, options.tolerance)
   judged = verdicts.judge(log, by_client, is_retry, findings)
   flagged = violations.in_log_order(log, findings)
   proof fair_waits_are_accepted(log, declared, grouped, options.tolerance, flagged)
@@ -189,6 +189,7 @@ fn find_problems(
   links: [ancestry.Link],
   ancestries: [ancestry.Ancestry],
   grouped: [operations.Operation],
+  by_client: [clients.Client],
   tolerance: Span,
 ) -> List<Finding> {
   proved require input.has_distinct_ids(log), ancestry.is_traced(log, links, ancestries)
@@ -197,7 +198,7 @@ fn find_problems(
   claim are_fair(log, declared, tolerance, result)
     and are_complete(log, declared, tolerance, result)
 
-  received = hints.find_all(log, grouped)
+  received = hints.find_all(log, grouped, by_client)
   repeated = repeats.find(log, grouped, routes.group(log, links, ancestries, grouped))
   paced = check_calls(log, declared, grouped, received, tolerance)
   early = hints.ignored(log, received, tolerance)
@@ -209,7 +210,7 @@ fn check_calls(
   log: [Attempt],
   declared: [Policy],
   grouped: [operations.Operation],
-  received: [hints.Hint?],
+  received: [hints.Hints],
   tolerance: Span,
 ) -> List<Finding> {
   proved require operations.is_grouped(log, grouped),

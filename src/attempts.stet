@@ -25,8 +25,15 @@ pub data Attempt {
   outcome: Outcome,
   is_safe_to_repeat: Bool = false,
   retry_after: Span? = none,  // How long the server asked to be left alone, counted from `end`.
+  server: Text? = none,       // Where it was sent. This only decides which hints apply.
 }
 
 pub Attempt is Json { retry_after as "retry_after_ms" }
 
 internal fn Attempt.may_have_taken_effect(self) -> Bool { @outcome is :success | :unknown }
+
+// What remains of its hint at a time after it ended. That's negative if the hint has run out.
+internal fn Attempt.hint_left(self, now: Moment) -> Duration {
+  asked = @retry_after else panic("only an attempt with a hint is kept")
+  asked - (now - @end)
+}

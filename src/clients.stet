@@ -18,3 +18,8 @@ pub fn group(log: [Attempt], layers: [Size]) -> List<Client> {
 
   clients
 }
+
+// Sorts by start, then by end, and then by place in the log.
+pub fn in_order(log: [Attempt], attempts: [Size]) -> List<Size> {
+  attempts.sorted_by(at => (log[at].start, log[at].end, at))
+}

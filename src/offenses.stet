@@ -4,7 +4,8 @@ import ./attempts { Attempt }
 import ./policies { Policy }
 import ./ranges { longest_micros, longest_wait, shortest_wait }
 import ./terms {
-  is_ancestor, is_first, is_previous, precedes, retry_of, same_by_any_route, same_operation,
+  is_ancestor, is_first, is_previous, precedes, retry_of, same_by_any_route, same_client,
+  same_operation,
 }
 import ./violations { Finding, Kind, Problem, kind_of }
 import ./waits { WaitRange }
@@ -35,7 +36,7 @@ pub spec fn is_guilty(
         and log[at].end.micros() - log[first].start.micros() > deadline.micros() + slack
     }
     :hint => any earlier in 0..log.size {
-      has_hint(log, at, earlier) and pause_end(log[earlier]) - log[at].start.micros() > slack
+      binds(log, at, earlier) and pause_end(log[earlier]) - log[at].start.micros() > slack
     }
     :caller => any caller in 0..log.size {
       gave_up_above(log, at, caller) and log[at].end.micros() - log[caller].end.micros() > slack
@@ -101,16 +102,16 @@ pub spec fn held_for(log: [Attempt], at: Int, since: Moment, count: Int) -> Int 
 
   decreases count
   claim result >= 0 and every earlier in 0..count {
-    if has_hint(log, at, earlier) { pause_end(log[earlier]) - since.micros() <= result }
+    if lengthens(log, at, earlier) { pause_end(log[earlier]) - since.micros() <= result }
   }
 
   claim result == 0 or any earlier in 0..count {
-    has_hint(log, at, earlier) and pause_end(log[earlier]) - since.micros() == result
+    lengthens(log, at, earlier) and pause_end(log[earlier]) - since.micros() == result
   }
 
   if count <= 0 { return 0 }
   rest = held_for(log, at, since, count - 1)
-  if has_hint(log, at, count - 1) {
+  if lengthens(log, at, count - 1) {
     max(rest, pause_end(log[count - 1]) - since.micros())
   } else {
     rest
@@ -150,9 +151,33 @@ pub spec fn may_be_done_twice(log: [Attempt], a: Int, b: Int) -> Bool {
     and log[b].outcome is :success | :unknown
 }
 
-// The server had asked for a pause in its answer to `earlier`.
+// The answer to `earlier` asked for a pause, and had come by the time that `at` started.
 pub spec fn has_hint(log: [Attempt], at: Int, earlier: Int) -> Bool {
-  was_answered(log, at, earlier) and log[earlier].retry_after is not none
+  precedes(log, earlier, at)
+    and log[earlier].end <= log[at].start
+    and log[earlier].retry_after is not none
+}
+
+// That hint came to the attempt's own client, from the server that the attempt was sent to.
+pub spec fn was_sent_away(log: [Attempt], at: Int, earlier: Int) -> Bool {
+  has_hint(log, at, earlier)
+    and same_client(log, at, earlier)
+    and log[at].server is not none
+    and log[at].server == log[earlier].server
+}
+
+pub spec fn binds(log: [Attempt], at: Int, earlier: Int) -> Bool {
+  was_sent_away(log, at, earlier)
+    or (has_hint(log, at, earlier)
+      and same_operation(log, at, earlier)
+      and not (log[at].server is some(here)
+        and log[earlier].server is some(there)
+        and here != there))
+}
+
+// The hint in `earlier` counts toward the attempt's longest wait.
+pub spec fn lengthens(log: [Attempt], at: Int, earlier: Int) -> Bool {
+  binds(log, at, earlier) or (has_hint(log, at, earlier) and same_operation(log, at, earlier))
 }
 
 pub spec fn pause_end(attempt: Attempt) -> Int {
@@ -166,9 +191,12 @@ pub spec fn ignores_hint(
   early: Duration,
   tolerance: Duration,
 ) -> Bool {
-  has_hint(log, at, earlier)
+  binds(log, at, earlier)
     and early.micros() == pause_end(log[earlier]) - log[at].start.micros()
     and early > tolerance
+    and every other in 0..log.size {
+      if binds(log, at, other) { pause_end(log[other]) <= pause_end(log[earlier]) }
+    }
 }
 
 pub spec fn gave_up_above(log: [Attempt], at: Int, caller: Int) -> Bool {

@@ -1,6 +1,6 @@
 // Checks one call against its policy: how many attempts it made, its waits and its deadline.
 import ./attempts { Attempt }
-import ./hints as hinting { Hint }
+import ./hints as hinting { Hints }
 import ./offenses { held_for, is_allowed, is_fair, is_guilty, wait_between }
 import ./operations { is_in_order, is_whole_call }
 import ./policies { Policy, Span }
@@ -10,7 +10,7 @@ import ./waits { Schedule, WaitRange }
 
 pub fn check_call(
   log: [Attempt],
-  hints: [Hint?],
+  hints: [Hints],
   call: [Size],
   policy: Policy,
   schedule: Schedule,
@@ -39,7 +39,8 @@ pub fn check_call(
     if limit_problem(policy, retry + 1) is some(problem) { findings.push(Finding { at, problem }) }
     if retry >= 1 {
       waited = log[at].start - log[call[retry - 1]].end
-      allowed = stretched(schedule.before_retry(retry), waited, hints[at])
+      hint_left = hints[at].lengthening.map(from => log[from].hint_left(log[at].start))
+      allowed = stretched(schedule.before_retry(retry), waited, hint_left)
       proof waits.covers_retry(policy, schedule, retry)
       prove is_allowed(
         policy,
@@ -70,11 +71,11 @@ fn limit_problem(policy: Policy, number: Int) -> Problem? {
 
 // Obeying a hint mustn't count as waiting too long. Some clients take the longer of the hint and
 // their own wait, and others add the two, so there's room for both.
-fn stretched(range: WaitRange, waited: Duration, hint: Hint?) -> WaitRange {
+fn stretched(range: WaitRange, waited: Duration, hint_left: Duration?) -> WaitRange {
   claim result.shortest == range.shortest and result.longest >= range.longest
-  claim if hint is none { result == range }
+  claim if hint_left is none { result == range }
 
-  time_left = hint?.time_left else return range
+  time_left = hint_left else return range
   WaitRange { ..range, longest: range.longest + max(waited + time_left, 0s) }
 }
 

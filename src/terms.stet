@@ -53,6 +53,14 @@ pub spec fn precedes(log: [Attempt], a: Int, b: Int) -> Bool {
     }
 }
 
+// A client is one name in one layer.
+pub spec fn same_client(log: [Attempt], a: Int, b: Int) -> Bool {
+  0 <= a < log.size
+    and 0 <= b < log.size
+    and log[a].layer == log[b].layer
+    and log[a].client == log[b].client
+}
+
 // The same work for the same parent, or for the same client if there's no parent.
 pub spec fn same_call(log: [Attempt], a: Int, b: Int) -> Bool {
   same_work(log, a, b)

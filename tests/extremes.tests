@@ -38,6 +38,7 @@ test "an audit finishes with the earliest and latest times, and the largest limi
       operation: "get",
       start: min(a, b),
       end: max(a, b),
+      server: if rng.below(3) == 0 { none } else { "{rng.below(2)}" },
       outcome: Outcome.all[rng.below(4)],
       retry_after: if rng.below(2) == 0 { none } else { far_span(edit rng) },
     }

@@ -16,12 +16,16 @@ pub fn tried(id: Str, start: Int, end: Int, outcome: Outcome = :transient) -> At
   }
 }
 
-// The same for a named operation. It takes no time, unless it's given an end.
+// The same for a named operation, sent to server s1. It takes no time, unless it's given an end.
 pub fn sent(id: Str, operation: Str, start: Int, end: Int? = none) -> Attempt {
-  Attempt { ..tried(id, start, end else start), operation }
+  Attempt { ..tried(id, start, end else start), operation, server: "s1" }
 }
 
 pub fn by(client: Str, attempt: Attempt) -> Attempt { Attempt { ..attempt, client } }
+
+pub fn to(server: Str?, attempt: Attempt) -> Attempt { Attempt { ..attempt, server } }
+
+pub fn asking(retry_after: Span, attempt: Attempt) -> Attempt { Attempt { ..attempt, retry_after } }
 
 // The same attempt, made by a lower layer as it serves `parent`.
 pub fn under(parent: Str, layer: Str, attempt: Attempt) -> Attempt {

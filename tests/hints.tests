@@ -1,9 +1,7 @@
 import polite { Attempt, Policy, Span, WaitRange }
-import ./helpers { problems, tried, under }
+import ./helpers { asking, problems, tried, under }
 
 const app = Policy { layer: "app", max_attempts: 3, first_wait: 100ms, jitter: :equal }
-
-fn asking(retry_after: Span, attempt: Attempt) -> Attempt { Attempt { ..attempt, retry_after } }
 
 fn hint_then_wait(hint: Span, wait: Int) -> List<Attempt> {
   [asking(hint, tried("a", 0, 10)), tried("b", 10 + wait, 20 + wait)]

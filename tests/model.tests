@@ -34,6 +34,7 @@ fn policy_of(policies: [Policy], attempt: Attempt) -> Policy {
 // Has few names and times, so that repeats and ties are common. A parent may be anywhere or
 // nowhere.
 fn tangled_log(edit rng: Rng, size: Size) -> List<Attempt> {
+  naming = rng.below(4)  // How many attempts in three name their servers.
   var log = List.filled_by(size, at => {
     start = rng.below(20)
     parent = if rng.below(6) == 0 { rng.below(size + 1) } else { rng.below(at / 2 + 1) }
@@ -48,6 +49,7 @@ fn tangled_log(edit rng: Rng, size: Size) -> List<Attempt> {
       outcome: Outcome.all[rng.below(4)],
       is_safe_to_repeat: rng.below(5) > 0,
       retry_after: if rng.below(3) == 0 { rng.below(9) * 1ms } else { none },
+      server: if rng.below(3) < naming { "s{rng.below(2)}" } else { none },
     }
   })
 
@@ -208,13 +210,20 @@ fn model_problems(
   this = log[at]
   before = earlier_with(log, paths, at)
   var found: List<Choices> = [refusal_problems(this, before), unsafe_problems(log, works, at)]
-  ended = before.filter(other => other.end <= this.start)
-  quiet_until = ended.filter_map(hint_ends).max()
-  if quiet_until is some(time) and time - this.start > tolerance {
-    askers = ended.filter(other => hint_ends(other) == time)
+  own = before.filter(other => other.end <= this.start)
+  from_server = earlier_with(log, log.map(attempt => "{attempt.layer} {attempt.client}"), at)
+    .filter(
+      other => other.end <= this.start and this.server is not none and other.server == this.server
+    )
+  binding = from_server + own.filter(
+    other => this.server is none or other.server is none or other.server == this.server
+  )
+  if binding.filter_map(hint_ends).max() is some(time) and time - this.start > tolerance {
+    askers = binding.filter(other => hint_ends(other) == time)
     found.push(askers.map(other => Problem.ignored_hint(other.id, time - this.start)))
   }
 
+  quiet_until = (binding + own).filter_map(hint_ends).max()
   call = before.filter(other => other.parent == this.parent).sorted_by(a => (a.start, a.end))
   for problem in pacing_problems(this, call, policy, quiet_until, tolerance) {
     found.push([problem])

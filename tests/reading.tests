@@ -31,8 +31,13 @@ test "a log has an attempt on each line, and an operation is unsafe unless it sa
   ]
 }
 
+test "a line may name its server, and null names none" {
+  expect parse_log(line(`"outcome":"unknown","server":"s1"`)) == [Attempt { ..plain, server: "s1" }]
+  expect parse_log(line(`"outcome":"unknown","server":null`)) == [plain]
+}
+
 test "an attempt that's written as JSON reads back" {
-  attempt = Attempt { ..tried("a\nb", 5, 9, :permanent), retry_after: 1us }
+  attempt = Attempt { ..tried("a\nb", 5, 9, :permanent), retry_after: 1us, server: "s1" }
   expect parse_log(json.encode(attempt)) == [attempt]
 }
 
@@ -42,6 +47,7 @@ test "a bad line is refused with its number" {
     line(`"outcome":"maybe"`),
     line(`"outcome":"permanent","outcome":"success"`),
     line(`"outcome":"success","retry_after_ms":-1`),
+    line(`"outcome":"success","server":7`),
     line(`"parent":"a"`),
   )
 
