@@ -7,6 +7,7 @@ import ./src/abandoned
 import ./src/ancestry
 import ./src/attempts
 import ./src/attribution
+import ./src/budgets
 import ./src/clients
 import ./src/hints
 import ./src/input
@@ -40,6 +41,9 @@ pub type Growth = policies.Growth
 pub type Factor = policies.Factor
 pub type Percent = policies.Percent
 pub type Span = policies.Span
+pub type Budget = policies.Budget
+pub type RetryCount = policies.RetryCount
+pub type Window = policies.Window
 pub type WaitRange = waits.WaitRange
 
 pub type Violation = violations.Violation
@@ -163,7 +167,8 @@ pub fn audit(log: [Attempt], declared: [Policy], options: Options = Options {}) 
   attribution.Attribution { requests, orphans } = attribution.attribute(log, ancestries)
   by_client = clients.group(log, layers)
   is_retry = operations.mark_retries(log, grouped)
-  findings = find_problems(log, declared, links, ancestries, grouped, by_client, options.tolerance)
+  findings =
+    find_problems(log, declared, links, ancestries, grouped, by_client, is_retry, options.tolerance)
   judged = verdicts.judge(log, by_client, is_retry, findings)
   flagged = violations.in_log_order(log, findings)
   proof fair_waits_are_accepted(log, declared, grouped, options.tolerance, flagged)
@@ -190,6 +195,7 @@ fn find_problems(
   ancestries: [ancestry.Ancestry],
   grouped: [operations.Operation],
   by_client: [clients.Client],
+  is_retry: [Bool],
   tolerance: Span,
 ) -> List<Finding> {
   proved require input.has_distinct_ids(log), ancestry.is_traced(log, links, ancestries)
@@ -203,7 +209,8 @@ fn find_problems(
   paced = check_calls(log, declared, grouped, received, tolerance)
   early = hints.ignored(log, received, tolerance)
   late = abandoned.outlived_callers(log, links, ancestries, tolerance)
-  repeated + paced + early + late
+  overspent = budgets.overspent(log, declared, by_client, is_retry)
+  repeated + paced + early + late + overspent  // An attempt's violations keep this order.
 }
 
 fn check_calls(

@@ -1,7 +1,7 @@
 // What the log has to show for each problem to be true. Only claims use these, and they share no
 // code with the audit. Times are exact numbers of microseconds.
 import ./attempts { Attempt }
-import ./policies { Policy }
+import ./policies { Budget, Policy }
 import ./ranges { longest_micros, longest_wait, shortest_wait }
 import ./terms {
   is_ancestor, is_first, is_previous, precedes, retry_of, same_by_any_route, same_client,
@@ -43,6 +43,7 @@ pub spec fn is_guilty(
     }
     :refusal => any earlier in 0..log.size { retries_refusal(log, at, earlier) }
     :unsafe_repeat => any earlier in 0..log.size { repeats_unsafely(log, at, earlier) }
+    :budget => policy.budget is some(budget) and is_over_budget(log, budget, at)
   }
 }
 
@@ -83,6 +84,9 @@ pub spec fn is_accurate(log: [Attempt], policy: Policy, at: Int, problem: Proble
     :unsafe_repeat(id) => any earlier in 0..log.size {
       id == log[earlier].id and repeats_unsafely(log, at, earlier)
     }
+    :over_budget(used, allowed) => policy.budget is some(budget)
+      and used == retries_used(log, budget.window, at)
+      and allowed == retries_allowed(log, budget, at)
   }
 }
 
@@ -213,4 +217,33 @@ pub spec fn outlives(
   gave_up_above(log, at, caller)
     and overrun.micros() == log[at].end.micros() - log[caller].end.micros()
     and overrun > tolerance
+}
+
+pub spec fn is_over_budget(log: [Attempt], budget: Budget, at: Int) -> Bool {
+  retry_of(log, at) > 0 and retries_used(log, budget.window, at) > retries_allowed(log, budget, at)
+}
+
+pub spec fn retries_allowed(log: [Attempt], budget: Budget, at: Int) -> Int {
+  budget.min_retries + firsts_made(log, budget.window, at) * budget.percent / 100
+}
+
+pub spec fn firsts_made(log: [Attempt], window: Duration, at: Int) -> Int {
+  opaque
+  range_list(0, log.size)
+    .count(other => is_in_window(log, window, at, other) and retry_of(log, other) == 0)
+}
+
+pub spec fn retries_used(log: [Attempt], window: Duration, at: Int) -> Int {
+  opaque
+  range_list(0, log.size).count(other => {
+    is_in_window(log, window, at, other)
+      and retry_of(log, other) > 0
+      and (other == at or precedes(log, other, at))
+  })
+}
+
+// The same client started `other` at the same instant as `at`, or less than a window before.
+pub spec fn is_in_window(log: [Attempt], window: Duration, at: Int, other: Int) -> Bool {
+  same_client(log, at, other)
+    and 0 <= log[at].start.micros() - log[other].start.micros() < window.micros()
 }

@@ -19,6 +19,14 @@ pub type Jitter =
   | added(Span)      // The base wait, plus up to this long.
   | decorrelated     // From the first wait to the next retry's base wait.
 
+pub type RetryCount = Int where it >= 0
+pub type Window = time.Milliseconds where it > 0s
+
+// Within a window, each client may retry `min_retries` times, plus a percent of its first attempts.
+pub data Budget { percent: Percent, min_retries: RetryCount = 0, window: Window }
+
+pub Budget is Json { window as "window_ms" }
+
 // The base wait is `first_wait` before the first retry, and is multiplied by `growth` for each one
 // after that, until it reaches `max_wait`. Jitter is applied last, so it may go past `max_wait`.
 pub data Policy {
@@ -29,6 +37,7 @@ pub data Policy {
   max_wait: Span? = none,
   jitter: Jitter = :exact,
   deadline: Span? = none,  // How long a call may take, with all of its attempts and waits.
+  budget: Budget? = none,  // Each client has its own, across all of its calls and servers.
 }
 
 pub Policy is Json {

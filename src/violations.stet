@@ -12,6 +12,7 @@ pub type Problem =
   | outlived_caller(caller: Text, overrun: Duration)
   | after_permanent_error(earlier: Text)
   | unsafe_repeat(earlier: Text)  // That attempt succeeded, or its outcome wasn't known.
+  | over_budget(used: Int, allowed: Int)
 
 Problem is Shown {
   fn text(self) -> Text {
@@ -26,6 +27,8 @@ Problem is Shown {
       :outlived_caller(caller, overrun) => "ended {overrun} after {caller} gave up"
       :after_permanent_error(earlier) => "retried after {earlier} got a permanent error"
       :unsafe_repeat(earlier) => "repeated an unsafe operation that {earlier} may have done"
+      :over_budget(used, allowed) =>
+        "is retry {used} in its window, and the budget allows {allowed}"
     }
   }
 }
@@ -83,6 +86,7 @@ pub spec type Kind =
   | caller
   | refusal
   | unsafe_repeat
+  | budget
 
 pub spec fn kind_of(problem: Problem) -> Kind {
   match problem {
@@ -94,6 +98,7 @@ pub spec fn kind_of(problem: Problem) -> Kind {
     :outlived_caller(_, _) => :caller
     :after_permanent_error(_) => :refusal
     :unsafe_repeat(_) => :unsafe_repeat
+    :over_budget(_, _) => :budget
   }
 }
 

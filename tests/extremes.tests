@@ -1,5 +1,5 @@
 // The proofs say nothing about a call that panics, so this audits the ends of every range.
-import polite { Attempt, Factor, Jitter, Options, Outcome, Policy, audit }
+import polite { Attempt, Budget, Factor, Jitter, Options, Outcome, Policy, audit }
 import random { Rng }
 
 const longest = (1 << 60) * 1us
@@ -12,6 +12,14 @@ fn far_moment(edit rng: Rng) -> Moment {
   Moment.epoch() + far_span(edit rng) * (rng.below(2) * 2 - 1)
 }
 
+fn far_budget(edit rng: Rng) -> Budget {
+  Budget {
+    percent: rng.below(2) * 100,
+    min_retries: rng.below(2) * Int.max_value(),
+    window: max(far_span(edit rng), 1us),
+  }
+}
+
 fn far_policy(edit rng: Rng, layer: Str) -> Policy {
   jitters = [Jitter.exact, :full, :equal, :spread(100), :added(longest), :decorrelated]
   Policy {
@@ -22,6 +30,7 @@ fn far_policy(edit rng: Rng, layer: Str) -> Policy {
     max_wait: if rng.below(2) == 0 { none } else { far_span(edit rng) },
     jitter: jitters[rng.below(jitters.size)],
     deadline: if rng.below(2) == 0 { none } else { far_span(edit rng) },
+    budget: if rng.below(2) == 0 { none } else { far_budget(edit rng) },
   }
 }
 

@@ -1,8 +1,8 @@
 // Compares whole audits with a slow model that's written from the rules, and shares no code with
 // the package.
 import polite {
-  Attempt, Bound, Factor, Jitter, Options, Orphan, Outcome, Policy, Problem, Request, Verdict,
-  WaitRange, audit,
+  Attempt, Bound, Budget, Factor, Jitter, Options, Orphan, Outcome, Policy, Problem, Request,
+  Verdict, WaitRange, audit,
 }
 import random { Rng }
 import ./helpers { at_ms }
@@ -18,6 +18,15 @@ fn drawn_policy(edit rng: Rng, layer: Str) -> Policy {
     max_wait: if rng.below(3) == 0 { none } else { rng.below(5) * 2ms },
     jitter: jitters[rng.below(jitters.size)],
     deadline: if rng.below(3) == 0 { none } else { rng.below(20) * 1ms },
+    budget: if rng.below(3) == 0 { none } else { drawn_budget(edit rng) },
+  }
+}
+
+fn drawn_budget(edit rng: Rng) -> Budget {
+  Budget {
+    percent: rng.below(11) * 10,
+    min_retries: rng.below(3),
+    window: (1 + rng.below(12)) * 1ms,
   }
 }
 
@@ -153,6 +162,25 @@ fn is_retry(log: [Attempt], paths: [Text], at: Size) -> Bool {
 
 fn has_same_client(a: Attempt, b: Attempt) -> Bool { a.layer == b.layer and a.client == b.client }
 
+fn budget_problems(log: [Attempt], paths: [Text], at: Size, policy: Policy) -> Choices {
+  budget = policy.budget else return []
+  if not is_retry(log, paths, at) { return [] }
+  this = log[at]
+  var firsts = 0, used = 0
+  for index, other in log {
+    if has_same_client(this, other) and this.start - budget.window < other.start <= this.start {
+      if not is_retry(log, paths, index) {
+        firsts += 1
+      } else if (other.start, other.end, index) <= (this.start, this.end, at) {
+        used += 1
+      }
+    }
+  }
+
+  allowed = budget.min_retries + firsts * budget.percent / 100
+  if used > allowed { [:over_budget(used, allowed)] } else { [] }
+}
+
 // `before` has the operation's earlier attempts.
 fn refusal_problems(this: Attempt, before: [Attempt]) -> Choices {
   refused = before.filter(other => other.outcome == :permanent and other.end <= this.start)
@@ -235,6 +263,7 @@ fn model_problems(
     found.push(earliest.map(caller => Problem.outlived_caller(caller.id, this.end - time)))
   }
 
+  found.push(budget_problems(log, paths, at, policy))
   found.filter(choices => not choices.is_empty())
 }
 

@@ -1,5 +1,5 @@
 import json
-import polite { Attempt, BadLine, Policy, parse_log, parse_policies }
+import polite { Attempt, BadLine, Budget, Policy, parse_log, parse_policies }
 import ./helpers { at_ms, tried }
 
 const who = `"id":"b","layer":"db","client":"api-1","operation":"charge"`
@@ -88,6 +88,34 @@ test "a policy with a misspelled or impossible setting is refused" {
   expect parse_policies(`[{"layer":"app","first_wait_ms":1,` + setting + "}]") fails json.Error {
     ..,
   }
+}
+
+fn read_budget(budget: Str) -> Budget? {
+  parse_policies(`[{"layer":"app","first_wait_ms":1,"budget":` + budget + "}]")[0].budget
+}
+
+test "a policy may have a budget" {
+  expect read_budget(`{"percent": 20, "window_ms": 1000}`)
+    == Budget { percent: 20, min_retries: 0, window: 1s }
+  expect read_budget(`{"percent": 0, "min_retries": 3, "window_ms": 0.5}`)
+    == Budget { percent: 0, min_retries: 3, window: 500us }
+  expect read_budget("null") is none
+}
+
+test "a budget with a missing, unknown or impossible setting is refused" {
+  budget = each(
+    `{"percent": 101, "window_ms": 1000}`,
+    `{"percent": -1, "window_ms": 1000}`,
+    `{"percent": 20.5, "window_ms": 1000}`,
+    `{"percent": 20, "min_retries": -1, "window_ms": 1000}`,
+    `{"percent": 20, "min_retries": 1.5, "window_ms": 1000}`,
+    `{"percent": 20, "window_ms": 0}`,
+    `{"window_ms": 1000}`,
+    `{"percent": 20}`,
+    `{"percent": 20, "window_ms": 1000, "burst": 5}`,
+  )
+
+  expect read_budget(budget) fails json.Error { .. }
 }
 
 test "a refusal says which line and field are wrong" {

@@ -14,6 +14,7 @@ test worded {
   :outlived_caller("a", 1s)      => "ended 1s after a gave up"
   :after_permanent_error("a")    => "retried after a got a permanent error"
   :unsafe_repeat("a")            => "repeated an unsafe operation that a may have done"
+  :over_budget(4, 3)             => "is retry 4 in its window, and the budget allows 3"
 }
 
 expect [Bound.at_most(27), :astronomical, :unlimited].map(bound => "{bound}")
