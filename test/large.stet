@@ -1,5 +1,5 @@
 // Audits large logs, in the shapes that would show up work that's quadratic or recursive.
-import polite { Attempt, Policy, Report }
+import polite { Attempt, Budget, Policy, Report }
 import random
 
 const size = 390_000
@@ -43,9 +43,26 @@ fn storms() -> List<Attempt> {
   log
 }
 
-fn timed(name: Str, log: [Attempt]) -> Report {
+// One client tries each of its calls twice, at one server, and every reply has a hint.
+fn flood(calls: Size) -> List<Attempt> {
+  var log = List.filled_by(2 * calls, n => {
+    Attempt {
+      ..attempt("{n}", 0, n, n + 1),
+      operation: "get {n / 2}",
+      is_safe_to_repeat: true,
+      retry_after: 1h,
+      server: "s1",
+    }
+  })
+
+  var rng = random.new(1)
+  rng.shuffle(edit log)
+  log
+}
+
+fn timed(name: Str, log: [Attempt], declared: [Policy] = policies) -> Report {
   start = Clock.monotonic()
-  report = polite.audit(log, policies)
+  report = polite.audit(log, declared)
   Console.print("{name}: {log.size} attempts in {Clock.monotonic() - start}")
   report
 }
@@ -111,5 +128,18 @@ fn main() {
 
     confirm(herd.in_step.size == 1 and herd.in_step[0].clients.size == clients)
     confirm(herd.in_step[0].waves.size == size / clients - 1)
+    confirm(herd.clients.size == clients)
   }
+
+  roaming = timed("one call, which tries many servers twice", List.filled_by(size, n => {
+    Attempt { ..attempt("{n}", 0, n, n + 1), retry_after: 1h, server: "s{n % (size / 2)}" }
+  }))
+
+  confirm(roaming.violations.count(found => found.problem is :ignored_hint(_, _)) == size / 2)
+
+  budgeted = Policy { ..policy, budget: Budget { percent: 20, window: 1h } }
+  flooded = timed("one client, server and window", flood(500_000), [budgeted])
+  confirm(flooded.violations.count(found => found.problem is :ignored_hint(_, _)) == 999_999)
+  confirm(flooded.violations.count(found => found.problem is :over_budget(_, _)) == 500_000)
+  confirm(flooded.clients.size == 1 and flooded.clients[0].flagged == 999_999)
 }
