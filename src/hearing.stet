@@ -8,7 +8,7 @@ import ./operations { Operation }
 pub data Heard {
   any_server: Size? = none,
   no_server: Size? = none,    // Of the attempts that name no server.
-  same_server: Size? = none,  // Of those whose `server` is the same as this attempt's.
+  same_server: Size? = none,  // Of those that name this attempt's server.
 }
 
 pub fn by_operation(log: [Attempt], grouped: [Operation]) -> List<Heard> {
@@ -32,24 +32,39 @@ pub fn by_client(log: [Attempt], everyone: [Client]) -> List<Heard> {
 // Fills in what each of these attempts had heard from the others.
 fn listen(log: [Attempt], order: [Size], edit heard: [Heard]) {
   // Attempts can overlap, and a hint only arrives when its attempt ends.
-  var on_the_way = Heap<Size>(), strongest: Size? = none, by_server = Map<Text?, Size>()
+  var on_the_way = Heap<Size>(), arrived = Arrived {}
   for at in order {
     while on_the_way.peek() is some(from) and log[from].end <= log[at].start {
       decreases on_the_way.size
 
-      if outlasts(log, from, strongest) { strongest = from }
-      if outlasts(log, from, by_server.get(log[from].server)) { by_server[log[from].server] = from }
+      arrived.add(log, from)
       on_the_way.pop((a, b) => log[a].end < log[b].end)
     }
 
-    heard[at] = Heard {
-      any_server: strongest,
-      no_server: by_server.get(none),
-      same_server: by_server.get(log[at].server),
-    }
-
+    heard[at] = arrived.heard_by(log[at])
     if log[at].retry_after is not none { on_the_way.push(at, (a, b) => log[a].end < log[b].end) }
   }
+}
+
+// The hints that end last, of those that have arrived so far.
+type Arrived {
+  any_server: Size? = none,
+  no_server: Size? = none,
+  by_server: Map<Text, Size> = Map(),
+}
+
+fn Arrived.add(edit self, log: [Attempt], from: Size) {
+  if outlasts(log, from, @any_server) { @any_server = from }
+  if log[from].server is some(server) {
+    if outlasts(log, from, @by_server.get(server)) { @by_server[server] = from }
+  } else if outlasts(log, from, @no_server) {
+    @no_server = from
+  }
+}
+
+fn Arrived.heard_by(self, attempt: Attempt) -> Heard {
+  same_server = if attempt.server is some(server) { @by_server.get(server) } else { none }
+  Heard { any_server: @any_server, no_server: @no_server, same_server }
 }
 
 // Returns whichever hint ends last, or the first if they end together.
