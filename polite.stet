@@ -158,6 +158,20 @@ pub fn audit(log: [Attempt], declared: [Policy], options: Options = Options {}) 
     }
   }
 
+  // Rule 8. An attempt sent to a server that had asked its client to stay away is always flagged.
+  claim if succeeds {
+    every at, attempt in log {
+      every earlier, asker in log {
+        if offenses.was_sent_away(log, at, earlier)
+            and asker.retry_after is some(pause)
+            and attempt.start.micros() + options.tolerance.micros()
+              < asker.end.micros() + pause.micros() {
+          is_flagged(result.violations, attempt, :hint)
+        }
+      }
+    }
+  }
+
   input.check_times(log)
   layers = input.find_layers(log, declared)
   links = input.link_parents(log)
@@ -199,6 +213,7 @@ fn find_problems(
   tolerance: Span,
 ) -> List<Finding> {
   proved require input.has_distinct_ids(log), ancestry.is_traced(log, links, ancestries)
+  proved require clients.is_split(log, by_client)
   proved require operations.is_grouped(log, grouped),
     operations.has_policies(log, declared, grouped)
   claim are_fair(log, declared, tolerance, result)

@@ -1,8 +1,11 @@
 // Works out which hints an operation or a client had heard when each of its attempts started.
 import ./attempts { Attempt }
 import ./clients { Client }
-import ./offenses { pause_end }
-import ./operations { Operation }
+import ./offenses { has_hint, pause_end, was_sent_away }
+import ./operations { Operation, is_grouped, is_in_order }
+import ./terms { same_operation }
+
+part proofs/hearing
 
 // The hint of each kind that ends last, given as the attempt that got it.
 pub data Heard {
@@ -12,18 +15,61 @@ pub data Heard {
 }
 
 pub fn by_operation(log: [Attempt], grouped: [Operation]) -> List<Heard> {
+  proved require is_grouped(log, grouped)
+  claim result.size == log.size and every at in 0..log.size {
+    has_heard(log, at, result[at], from => same_operation(log, at, from))
+  }
+
   var heard = List.filled(log.size, Heard {})
-  for operation in grouped { listen(log, operation.attempts, edit heard) }
+  for index, operation in grouped {
+    invariant every i in 0..index {
+      every at in grouped[i].attempts {
+        has_heard(log, at, heard[at], from => same_operation(log, at, from))
+      }
+    }
+
+    listen(log, operation.attempts, edit heard)
+    prove every at in operation.attempts {
+      has_heard(log, at, heard[at], from => same_operation(log, at, from))
+    } by {
+      prove every from in 0..log.size {
+        is_among(operation.attempts, from) == same_operation(log, at, from)
+      }
+    }
+  }
 
   heard
 }
 
 pub fn by_client(log: [Attempt], everyone: [Client]) -> List<Heard> {
+  proved require clients.is_split(log, everyone)
+  claim result.size == log.size and every at in 0..log.size {
+    is_strongest(log, result[at].same_server, from => was_sent_away(log, at, from))
+  }
+
   var heard = List.filled(log.size, Heard {})
-  for client in everyone {
+  for index, client in everyone {
+    invariant every at in 0..log.size {
+      if log[at].server is none { heard[at].same_server is none }
+    }
+
+    invariant every i in 0..index {
+      every at in everyone[i].attempts {
+        is_strongest(log, heard[at].same_server, from => was_sent_away(log, at, from))
+      }
+    }
+
     // Only a named server's hints reach a client's other work, so the rest needn't be sorted.
     named = client.attempts.filter(at => log[at].server is not none)
-    listen(log, clients.in_order(log, named), edit heard)
+    order = clients.in_order(log, named)
+    listen(log, order, edit heard)
+    prove every at in client.attempts {
+      is_strongest(log, heard[at].same_server, from => was_sent_away(log, at, from))
+    } by {
+      prove every from in 0..log.size {
+        is_among(order, from) == (terms.same_client(log, at, from) and log[from].server is not none)
+      }
+    }
   }
 
   heard
@@ -31,17 +77,53 @@ pub fn by_client(log: [Attempt], everyone: [Client]) -> List<Heard> {
 
 // Fills in what each of these attempts had heard from the others.
 fn listen(log: [Attempt], order: [Size], edit heard: [Heard]) {
+  proved require is_in_order(log, order),
+    heard.size == log.size,
+    every at in order { at < log.size }
+  claim every at in 0..log.size {
+    if order.has(at) {
+      has_heard(log, at, heard[at], from => is_among(order, from))
+    } else {
+      heard[at] == (old heard)[at]
+    }
+  }
+
   // Attempts can overlap, and a hint only arrives when its attempt ends.
   var on_the_way = Heap<Size>(), arrived = Arrived {}
-  for at in order {
+  spec var landed: List<Size> = []
+  for k, at in order {
+    // The attempts so far have their final answers.
+    invariant every j in 0..k {
+      has_heard(log, order[j], heard[order[j]], from => is_among(order, from))
+    }
+
+    invariant is_tracked(log, order, k, on_the_way.items(), landed) and arrived.sums_up(log, landed)
+    invariant is_heap(on_the_way.items(), (a, b) => log[a].end < log[b].end)
+    invariant every from in landed { k > 0 and log[from].end <= log[order[k - 1]].start }
+
     while on_the_way.peek() is some(from) and log[from].end <= log[at].start {
       decreases on_the_way.size
+      invariant is_tracked(log, order, k, on_the_way.items(), landed)
+        and arrived.sums_up(log, landed)
+      invariant every other in landed { log[other].end <= log[at].start }
 
-      arrived.add(log, from)
+      arrived.add(log, from, proof_only(landed))
+      spec landed = landed + [from]
       on_the_way.pop((a, b) => log[a].end < log[b].end)
     }
 
+    proof first_ends_first(log, on_the_way.items())
+
+    // The rest haven't arrived.
+    prove every from in on_the_way.items() { log[from].end > log[at].start }
+    prove every from in 0..log.size {
+      is_among(landed, from) == (is_among(order, from) and has_hint(log, at, from))
+    } by {
+      operations.earlier_is_before(log, order, k, from)
+    }
+
     heard[at] = arrived.heard_by(log[at])
+    prove has_heard(log, at, heard[at], from => is_among(order, from))
     if log[at].retry_after is not none { on_the_way.push(at, (a, b) => log[a].end < log[b].end) }
   }
 }
@@ -53,7 +135,10 @@ type Arrived {
   by_server: Map<Text, Size> = Map(),
 }
 
-fn Arrived.add(edit self, log: [Attempt], from: Size) {
+fn Arrived.add(edit self, log: [Attempt], from: Size, landed: ProofOnly<List<Size>>) {
+  proved require @sums_up(log, landed), from < log.size
+  claim @sums_up(log, landed + [from])
+
   if outlasts(log, from, @any_server) { @any_server = from }
   if log[from].server is some(server) {
     if outlasts(log, from, @by_server.get(server)) { @by_server[server] = from }
@@ -73,6 +158,9 @@ pub fn stronger(log: [Attempt], first: Size?, second: Size?) -> Size? {
 }
 
 fn outlasts(log: [Attempt], from: Size, rival: Size?) -> Bool {
+  claim result
+    == if rival is some(other) { pause_end(log[from]) > pause_end(log[other]) } else { true }
+
   other = rival else return true
 
   // From any earlier, what's left might not fit a Duration.
@@ -86,4 +174,18 @@ pub spec fn is_strongest(log: [Attempt], found: Size?, counts: fn(Int) -> Bool) 
   best < log.size and counts(best) and every from in 0..log.size {
     if counts(from) { pause_end(log[from]) <= pause_end(log[best]) }
   }
+}
+
+// This is right for the hints that the attempt had heard from its peers.
+pub spec fn has_heard(log: [Attempt], at: Int, heard: Heard, is_peer: fn(Int) -> Bool) -> Bool {
+  is_strongest(log, heard.any_server, from => is_peer(from) and has_hint(log, at, from))
+    and is_strongest(log, heard.no_server, from => {
+      is_peer(from) and has_hint(log, at, from) and log[from].server is none
+    })
+    and is_strongest(log, heard.same_server, from => {
+      is_peer(from)
+        and has_hint(log, at, from)
+        and log[at].server is not none
+        and log[from].server == log[at].server
+    })
 }

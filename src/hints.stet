@@ -13,7 +13,7 @@ pub data Hints { binding: Size?, lengthening: Size? }
 
 // Finds the hints for each attempt in the log.
 pub fn find_all(log: [Attempt], grouped: [Operation], by_client: [Client]) -> List<Hints> {
-  proved require is_grouped(log, grouped)
+  proved require is_grouped(log, grouped), clients.is_split(log, by_client)
   claim are_strongest(log, result)
 
   at_operation = hearing.by_operation(log, grouped)
