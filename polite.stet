@@ -172,6 +172,16 @@ pub fn audit(log: [Attempt], declared: [Policy], options: Options = Options {}) 
     }
   }
 
+  // So is every retry over budget.
+  claim if succeeds {
+    every at, attempt in log {
+      if policy_of(declared, attempt)?.budget is some(budget)
+          and offenses.is_over_budget(log, budget, at) {
+        is_flagged(result.violations, attempt, :budget)
+      }
+    }
+  }
+
   input.check_times(log)
   layers = input.find_layers(log, declared)
   links = input.link_parents(log)
@@ -213,7 +223,8 @@ fn find_problems(
   tolerance: Span,
 ) -> List<Finding> {
   proved require input.has_distinct_ids(log), ancestry.is_traced(log, links, ancestries)
-  proved require clients.is_split(log, by_client)
+  proved require clients.is_split(log, by_client), clients.has_policies(log, declared, by_client)
+  proved require operations.marks_retries(log, is_retry)
   proved require operations.is_grouped(log, grouped),
     operations.has_policies(log, declared, grouped)
   claim are_fair(log, declared, tolerance, result)

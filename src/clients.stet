@@ -2,7 +2,8 @@
 import ./attempts { Attempt }
 import ./input { numbers_layers }
 import ./operations { is_in_order }
-import ./terms { same_client }
+import ./policies { Policy }
+import ./terms { policy_of, same_client }
 
 // Its attempts are positions in the log, and are in the log's order.
 pub data Client { layer: Size, attempts: List<Size> }
@@ -72,5 +73,13 @@ pub spec fn is_split(log: [Attempt], clients: [Client]) -> Bool {
 pub spec fn is_whole_client(log: [Attempt], attempts: [Size]) -> Bool {
   attempts.size > 0 and attempts.all_distinct(at => at) and every a in attempts {
     a < log.size and every b in 0..log.size { attempts.has(b) == same_client(log, a, b) }
+  }
+}
+
+pub spec fn has_policies(log: [Attempt], declared: [Policy], clients: [Client]) -> Bool {
+  every client in clients {
+    client.layer < declared.size and every at in client.attempts {
+      at < log.size and policy_of(declared, log[at]) == declared[client.layer]
+    }
   }
 }

@@ -216,9 +216,32 @@ fn calls_of(log: [Attempt], links: [Link], attempts: [Size]) -> List<List<Size>>
 
 // For each attempt, says whether it's a retry, which is any but the first of its call.
 pub fn mark_retries(log: [Attempt], grouped: [Operation]) -> List<Bool> {
+  proved require is_grouped(log, grouped)
+  claim marks_retries(log, result)
+
   var is_retry = List.filled(log.size, true)
-  for operation in grouped {
-    for call in operation.calls { is_retry[call[0]] = false }
+  for index, operation in grouped {
+    invariant every at in 0..log.size { is_retry[at] or retry_of(log, at) == 0 }
+    invariant every i in 0..index {
+      every at in grouped[i].attempts { is_retry[at] == (retry_of(log, at) > 0) }
+    }
+
+    for number, call in operation.calls {
+      invariant every at in 0..log.size { is_retry[at] or retry_of(log, at) == 0 }
+      invariant every i in 0..index {
+        every at in grouped[i].attempts { is_retry[at] == (retry_of(log, at) > 0) }
+      }
+
+      invariant every i in 0..number {
+        every at in operation.calls[i] { is_retry[at] == (retry_of(log, at) > 0) }
+      }
+
+      prove every k in 0..call.size { retry_of(log, call[k]) == k } by {
+        position_is_retry(log, call, k)
+      }
+
+      is_retry[call[0]] = false
+    }
   }
 
   is_retry
@@ -269,6 +292,10 @@ pub spec fn is_split(log: [Attempt], attempts: [Size], calls: [List<Size>]) -> B
     and every k in 0..calls.size {
       every j in 0..k { not same_call(log, calls[j][0], calls[k][0]) }
     }
+}
+
+pub spec fn marks_retries(log: [Attempt], is_retry: [Bool]) -> Bool {
+  is_retry.size == log.size and every at in 0..log.size { is_retry[at] == (retry_of(log, at) > 0) }
 }
 
 pub spec fn has_policies(log: [Attempt], declared: [Policy], grouped: [Operation]) -> Bool {
