@@ -182,6 +182,20 @@ pub fn audit(log: [Attempt], declared: [Policy], options: Options = Options {}) 
     }
   }
 
+  // Rule 9. Each attempt counts in exactly one verdict.
+  claim if succeeds {
+    verdicts.has_one_each(log, result.clients) and every verdict in result.clients {
+      verdicts.is_right(log, verdict, at => has_violation(log, result.violations, at))
+    }
+  }
+
+  // A client is called polite exactly when it has no violation.
+  claim if succeeds {
+    every verdict in result.clients {
+      verdict.is_polite() == not is_accused(result.violations, verdict)
+    }
+  }
+
   input.check_times(log)
   layers = input.find_layers(log, declared)
   links = input.link_parents(log)
@@ -194,7 +208,9 @@ pub fn audit(log: [Attempt], declared: [Policy], options: Options = Options {}) 
   findings =
     find_problems(log, declared, links, ancestries, grouped, by_client, is_retry, options.tolerance)
   judged = verdicts.judge(log, by_client, is_retry, findings)
+  spec found = findings
   flagged = violations.in_log_order(log, findings)
+  proof verdicts_match_violations(log, found, flagged, judged)
   proof fair_waits_are_accepted(log, declared, grouped, options.tolerance, flagged)
   loads = multiplication.measure(grouped, declared)
   proof if options.tolerance == 0s and keeps_policies(log, flagged) {
@@ -327,6 +343,16 @@ spec fn are_accurate(log: [Attempt], declared: [Policy], flagged: [Violation]) -
         and policy_of(declared, attempt) is some(policy)
         and is_accurate(log, policy, at, violation.problem)
     }
+  }
+}
+
+spec fn has_violation(log: [Attempt], flagged: [Violation], at: Int) -> Bool {
+  log.get(at) is some(attempt) and any violation in flagged { is_about(violation, attempt) }
+}
+
+spec fn is_accused(flagged: [Violation], verdict: Verdict) -> Bool {
+  any violation in flagged {
+    violation.layer == verdict.layer and violation.client == verdict.client
   }
 }
 

@@ -143,3 +143,46 @@ proof fn loads_cover_attempts(
     operations.size_is_tries(log, operation.attempts, at)
   }
 }
+
+proof fn verdicts_match_violations(
+  log: [Attempt],
+  findings: [Finding],
+  flagged: [Violation],
+  judged: [Verdict],
+) {
+  require input.has_distinct_ids(log)
+  require every finding in findings {
+    any violation in flagged { violations.reports(log, finding, violation) }
+  }
+
+  require every violation in flagged {
+    any finding in findings { violations.reports(log, finding, violation) }
+  }
+
+  require every verdict in judged {
+    verdicts.is_right(log, verdict, at => any finding in findings { finding.at == at })
+  }
+
+  claim every verdict in judged {
+    verdicts.is_right(log, verdict, at => has_violation(log, flagged, at))
+      and (verdict.flagged > 0) == is_accused(flagged, verdict)
+  } by {
+    verdicts.flags_agree(
+      log,
+      verdict,
+      at => any finding in findings { finding.at == at },
+      at => has_violation(log, flagged, at),
+    )
+    prove every finding in findings {
+      range_list(0, log.size)[finding.at] == finding.at and has_violation(log, flagged, finding.at)
+    }
+
+    count_range(
+      range_list(0, log.size),
+      at => verdicts.is_for(log, verdict, at) and has_violation(log, flagged, at),
+    )
+    prove every finding in findings {
+      if verdicts.is_for(log, verdict, finding.at) { verdict.flagged > 0 }
+    }
+  }
+}

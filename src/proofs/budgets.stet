@@ -88,12 +88,5 @@ proof fn run_is_counted(
 
   claim range_list(0, log.size).count(passes) == high - low
 
-  run = order[low..high]
-  passed = range_list(0, log.size).filter(passes)
-  prove every at in 0..log.size {
-    range_list(0, log.size)[at] == at and passed.has(at) == run.has(at)
-  }
-
-  pigeonhole(run, at => at, passed)
-  pigeonhole(passed, at => at, run)
+  operations.size_is_count(log, order[low..high], passes)
 }

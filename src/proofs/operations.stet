@@ -259,3 +259,18 @@ pub proof fn size_is_tries(log: [Attempt], attempts: [Size], at: Size) {
   pigeonhole(attempts, other => other, same)
   pigeonhole(same, other => other, attempts)
 }
+
+// If a list has just the attempts that pass a test, once each, its size is how many pass.
+pub proof fn size_is_count(log: [Attempt], attempts: [Size], passes: fn(Int) -> Bool) {
+  require attempts.all_distinct(at => at), every at in attempts { at < log.size }
+  require every at in 0..log.size { passes(at) == attempts.has(at) }
+  claim range_list(0, log.size).count(passes) == attempts.size
+
+  passed = range_list(0, log.size).filter(passes)
+  prove every at in 0..log.size {
+    range_list(0, log.size)[at] == at and passed.has(at) == attempts.has(at)
+  }
+
+  pigeonhole(attempts, at => at, passed)
+  pigeonhole(passed, at => at, attempts)
+}
