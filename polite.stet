@@ -238,7 +238,7 @@ fn find_problems(
   is_retry: [Bool],
   tolerance: Span,
 ) -> List<Finding> {
-  proved require input.has_distinct_ids(log), ancestry.is_traced(log, links, ancestries)
+  proved require ancestry.is_traced(log, links, ancestries)
   proved require clients.is_split(log, by_client), clients.has_policies(log, declared, by_client)
   proved require operations.marks_retries(log, is_retry)
   proved require operations.is_grouped(log, grouped),

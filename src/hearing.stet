@@ -90,7 +90,7 @@ fn listen(log: [Attempt], order: [Size], edit heard: [Heard]) {
 
   // Attempts can overlap, and a hint only arrives when its attempt ends.
   var on_the_way = Heap<Size>(), arrived = Arrived {}
-  spec var landed: List<Size> = []
+  spec var landed: List<Size> = []  // For the proof: all the hints that have arrived.
   for k, at in order {
     // The attempts so far have their final answers.
     invariant every j in 0..k {
@@ -163,7 +163,7 @@ fn outlasts(log: [Attempt], from: Size, rival: Size?) -> Bool {
 
   other = rival else return true
 
-  // From any earlier, what's left might not fit a Duration.
+  // A hint may end after the last Moment, so this compares what's left once both have arrived.
   now = max(log[from].end, log[other].end)
   log[from].hint_left(now) > log[other].hint_left(now)
 }

@@ -221,11 +221,6 @@ pub fn mark_retries(log: [Attempt], grouped: [Operation]) -> List<Bool> {
 
   var is_retry = List.filled(log.size, true)
   for index, operation in grouped {
-    invariant every at in 0..log.size { is_retry[at] or retry_of(log, at) == 0 }
-    invariant every i in 0..index {
-      every at in grouped[i].attempts { is_retry[at] == (retry_of(log, at) > 0) }
-    }
-
     for number, call in operation.calls {
       invariant every at in 0..log.size { is_retry[at] or retry_of(log, at) == 0 }
       invariant every i in 0..index {

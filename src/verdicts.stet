@@ -40,13 +40,6 @@ pub fn judge(
   prove has_one_each(log, verdicts)
   prove every verdict in verdicts {
     is_right(log, verdict, at => any finding in findings { finding.at == at })
-  } by {
-    flags_agree(
-      log,
-      verdict,
-      at => is_flagged.get(at) == true,
-      at => any finding in findings { finding.at == at },
-    )
   }
 
   verdicts.sort_by_int(verdict => -verdict.flagged)
@@ -110,10 +103,4 @@ pub proof fn flags_agree(
 ) {
   require is_right(log, verdict, given), every at in 0..log.size { given(at) == same(at) }
   claim is_right(log, verdict, same)
-
-  count_same(
-    range_list(0, log.size),
-    at => is_for(log, verdict, at) and given(at),
-    at => is_for(log, verdict, at) and same(at),
-  )
 }

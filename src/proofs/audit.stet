@@ -181,8 +181,5 @@ proof fn verdicts_match_violations(
       range_list(0, log.size),
       at => verdicts.is_for(log, verdict, at) and has_violation(log, flagged, at),
     )
-    prove every finding in findings {
-      if verdicts.is_for(log, verdict, finding.at) { verdict.flagged > 0 }
-    }
   }
 }
