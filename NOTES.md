@@ -24,6 +24,7 @@ None.
 - A hint never shortens the shortest wait, and never extends a deadline.
 - A hint at an operation binds whichever client tries that operation next. A hint from other work only binds the client that got it.
 - Servers' names are compared exactly, and an empty one is a name like any other.
+- A budget never lengthens a wait. So a client that holds a retry until it can afford it may be flagged for waiting too long.
 - If a call changes hands, each retry counts in the budget and the verdict of the client that made it, even if that client didn't make the first attempt.
 - A caller's retry that redoes lower work is a repeat. So the rules on permanent errors, unsafe operations and hints look across a caller's retries. Limits, waits and deadlines start again for each of them.
 - Work is unsafe if any of its attempts says so, by any route. Repeating it after a success is flagged, while repeating safe work is just another retry.
