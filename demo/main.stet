@@ -12,7 +12,8 @@ fn describe(report: Report) -> List<Text> {
     lines.push(
       "Not polite: {verdict.client} in {verdict.layer}, with"
         + " {verdict.attempts.with_noun("attempt", "attempts")},"
-        + " {verdict.retries.with_noun("retry", "retries")} and {verdict.flagged} flagged"
+        + " {verdict.retries.with_noun("retry", "retries")}"
+        + " and {verdict.flagged.with_commas()} flagged"
     )
   }
 
