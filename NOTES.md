@@ -13,9 +13,14 @@ None.
 7. Clients are only said to retry in step if they really did retry together, more than once.
 8. An attempt sent to a server that had asked that client to stay away is always flagged, allowing for the tolerance, and so is every retry over budget.
 9. Each attempt counts in exactly one verdict, and a client is called polite exactly when it has no violation.
+10. A hedge that's on time is never flagged for its wait or its delay.
+11. Adding `hedge_after` to a policy never gets an attempt flagged that had no violation without it.
 
 ## Other rules
-- A wait runs from the end of the call's previous attempt. So overlapping (hedged) attempts count as a wait that's too short.
+- A wait runs from the end of the call's previous attempt. So without `hedge_after`, overlapping attempts count as a wait that's too short.
+- Being on time only excuses a hedge's wait. Hedging unsafe work is still an unsafe repeat, and hints, deadlines and permanent errors still bind it.
+- An attempt that's canceled because another answered first has given up, so the work below it has to stop too.
+- A hedge counts as a retry in finding groups in step.
 - Attempts are ordered by start, then by end, and then by their place in the log, even if their parents' times suggest another order. So a log that swaps two attempts with the same start and end can hide a retry, or accuse a polite client. An outcome is known from the instant that its attempt ends.
 - Every limit includes its edge. A call may end exactly at its deadline, and work exactly when its caller gives up.
 - Jitter is applied after `max_wait`, so `spread` and `added` may go past it. A range's ends are rounded outward to microseconds.
@@ -35,7 +40,7 @@ None.
 - Work is held to the first of its ancestors to give up, however far above it that is.
 - An attempt that's in a circle of parents isn't held to any caller, since one of the circle's links is false. Work below a circle is held to its ancestors as far as the first one in it.
 - A repeated id is refused even if the two attempts are identical.
-- The worst case is for one operation, with no tolerance. A layer's deadline lowers it if the shortest waits don't all fit. A caller's deadline doesn't lower it for the layers below, so it may be higher than any real run.
+- The worst case is for one operation, with no tolerance. A layer's deadline lowers it if the attempts don't all fit, each after its shortest wait or as a hedge. A hedge has to start before the deadline, since the previous attempt is still running. A caller's deadline doesn't lower it for the layers below, so it may be higher than any real run.
 - A group in step is within one layer, and first attempts don't count toward it. Those who stay together without their share of a crowd are followed further, and then held to a share of their own number. Just after that split, a group has to be twice the usual size, or stay together for one more wave.
 - A group's waves are linked by retries of the same calls, so clients that retry each call only once are never in step.
 - Each retry is in just one wave, and the closest retries are joined first. So an unrelated retry just outside a herd can split its wave, and hide a small herd.
