@@ -25,6 +25,13 @@ pub spec fn is_guilty(
     :short_wait => any previous in 0..log.size {
       is_previous(log, at, previous)
         and wait_between(log[previous], log[at]) < shortest_wait(policy, retry) - slack
+        and not is_hedge(policy, log[previous], log[at])
+    }
+    :early_hedge => any previous in 0..log.size {
+      is_previous(log, at, previous)
+        and wait_between(log[previous], log[at]) < shortest_wait(policy, retry) - slack
+        and is_hedge(policy, log[previous], log[at])
+        and not is_on_time(policy, tolerance, log[previous], log[at])
     }
     :long_wait => any previous in 0..log.size {
       is_previous(log, at, previous)
@@ -68,6 +75,9 @@ pub spec fn is_accurate(log: [Attempt], policy: Policy, at: Int, problem: Proble
             allowed,
           )
       }
+    :hedged_too_soon(delay, least) => policy.hedge_after == least and any previous in 0..log.size {
+      is_previous(log, at, previous) and delay.micros() == delay_between(log[previous], log[at])
+    }
     :past_deadline(overrun) => policy.deadline is some(deadline) and any first in 0..log.size {
       is_first(log, at, first)
         and overrun.micros() == log[at].end.micros() - log[first].start.micros() - deadline.micros()
@@ -92,6 +102,24 @@ pub spec fn is_accurate(log: [Attempt], policy: Policy, at: Int, problem: Proble
 
 pub spec fn wait_between(previous: Attempt, next: Attempt) -> Int {
   next.start.micros() - previous.end.micros()
+}
+
+pub spec fn delay_between(previous: Attempt, next: Attempt) -> Int {
+  next.start.micros() - previous.start.micros()
+}
+
+pub spec fn is_hedge(policy: Policy, previous: Attempt, next: Attempt) -> Bool {
+  policy.hedge_after is not none and next.start < previous.end
+}
+
+pub spec fn is_on_time(
+  policy: Policy,
+  tolerance: Duration,
+  previous: Attempt,
+  hedge: Attempt,
+) -> Bool {
+  policy.hedge_after is some(least)
+    and delay_between(previous, hedge) + tolerance.micros() >= least.micros()
 }
 
 pub spec fn is_allowed(policy: Policy, retry: Int, held: Int, range: WaitRange) -> Bool {

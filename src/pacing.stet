@@ -1,4 +1,4 @@
-// Checks one call against its policy: how many attempts it made, its waits and its deadline.
+// Checks one call against its policy: how many attempts it made, its waits, hedges and deadline.
 import ./attempts { Attempt }
 import ./hints as hinting { Hints }
 import ./offenses { held_for, is_allowed, is_fair, is_guilty, wait_between }
@@ -38,17 +38,13 @@ pub fn check_call(
 
     if limit_problem(policy, retry + 1) is some(problem) { findings.push(Finding { at, problem }) }
     if retry >= 1 {
-      waited = log[at].start - log[call[retry - 1]].end
+      previous = log[call[retry - 1]]
+      waited = log[at].start - previous.end
       hint_left = hints[at].lengthening.map(from => log[from].hint_left(log[at].start))
       allowed = stretched(schedule.before_retry(retry), waited, hint_left)
       proof waits.covers_retry(policy, schedule, retry)
-      prove is_allowed(
-        policy,
-        retry,
-        held_for(log, at, log[call[retry - 1]].end, log.size),
-        allowed,
-      )
-      if wait_problem(waited, allowed, tolerance) is some(problem) {
+      prove is_allowed(policy, retry, held_for(log, at, previous.end, log.size), allowed)
+      if start_problem(policy, previous, log[at].start, allowed, tolerance) is some(problem) {
         prove is_fair(log, policy, tolerance, Finding { at, problem })
         findings.push(Finding { at, problem })
       }
@@ -79,6 +75,23 @@ fn stretched(range: WaitRange, waited: Duration, hint_left: Duration?) -> WaitRa
   WaitRange { ..range, longest: range.longest + max(waited + time_left, 0s) }
 }
 
+// A hedge is judged by its delay, but only if its wait would be flagged. So allowing hedges never
+// accuses an attempt whose overlap the tolerance excuses.
+fn start_problem(
+  policy: Policy,
+  previous: Attempt,
+  start: Moment,
+  allowed: WaitRange,
+  tolerance: Span,
+) -> Problem? {
+  problem = try wait_problem(start - previous.end, allowed, tolerance)
+  least = policy.hedge_after else return problem
+  if start >= previous.end { return problem }
+
+  delay = start - previous.start
+  if delay < least - tolerance { :hedged_too_soon(delay, least) } else { none }
+}
+
 fn wait_problem(waited: Duration, allowed: WaitRange, tolerance: Span) -> Problem? {
   claim if allowed.shortest <= waited <= allowed.longest { result is none }
   claim (result is some(:wait_too_short(_, _)))
@@ -104,7 +117,7 @@ pub spec fn has_pacing_found(
   at: Int,
 ) -> Bool {
   every kind: Kind {
-    if kind is :limit | :short_wait | :long_wait | :deadline
+    if kind is :limit | :short_wait | :long_wait | :early_hedge | :deadline
         and is_guilty(log, policy, tolerance, at, kind) {
       is_found(findings, at, kind)
     }

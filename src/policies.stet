@@ -38,10 +38,13 @@ pub data Policy {
   jitter: Jitter = :exact,
   deadline: Span? = none,  // How long a call may take, with all of its attempts and waits.
   budget: Budget? = none,  // Each client has its own, across all of its calls and servers.
+  // How long an attempt has to have run before the next may start beside it. None forbids that.
+  hedge_after: Span? = none,
 }
 
 pub Policy is Json {
   first_wait as "first_wait_ms"
   max_wait as "max_wait_ms"
   deadline as "deadline_ms"
+  hedge_after as "hedge_after_ms"
 }

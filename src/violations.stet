@@ -7,6 +7,7 @@ pub type Problem =
   | too_many_attempts(number: Int, limit: Int)
   | wait_too_short(waited: Duration, allowed: WaitRange)  // It's negative if the attempts overlap.
   | wait_too_long(waited: Duration, allowed: WaitRange)
+  | hedged_too_soon(delay: Duration, hedge_after: Duration)
   | past_deadline(overrun: Duration)
   | ignored_hint(earlier: Text, too_soon_by: Duration)
   | outlived_caller(caller: Text, overrun: Duration)
@@ -22,6 +23,7 @@ Problem is Shown {
         "began {-waited} before the previous attempt ended"
       :wait_too_short(waited, allowed) => "waited {waited}, and the least is {allowed.shortest}"
       :wait_too_long(waited, allowed) => "waited {waited}, and the most is {allowed.longest}"
+      :hedged_too_soon(delay, least) => "hedged after {delay}, and the least is {least}"
       :past_deadline(overrun) => "ended {overrun} after the deadline"
       :ignored_hint(earlier, early) => "came {early} sooner than the reply to {earlier} asked"
       :outlived_caller(caller, overrun) => "ended {overrun} after {caller} gave up"
@@ -81,6 +83,7 @@ pub spec type Kind =
   | limit
   | short_wait
   | long_wait
+  | early_hedge
   | deadline
   | hint
   | caller
@@ -93,6 +96,7 @@ pub spec fn kind_of(problem: Problem) -> Kind {
     :too_many_attempts(_, _) => :limit
     :wait_too_short(_, _) => :short_wait
     :wait_too_long(_, _) => :long_wait
+    :hedged_too_soon(_, _) => :early_hedge
     :past_deadline(_) => :deadline
     :ignored_hint(_, _) => :hint
     :outlived_caller(_, _) => :caller

@@ -31,6 +31,7 @@ fn far_policy(edit rng: Rng, layer: Str) -> Policy {
     jitter: jitters[rng.below(jitters.size)],
     deadline: if rng.below(2) == 0 { none } else { far_span(edit rng) },
     budget: if rng.below(2) == 0 { none } else { far_budget(edit rng) },
+    hedge_after: if rng.below(2) == 0 { none } else { far_span(edit rng) },
   }
 }
 

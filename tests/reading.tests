@@ -82,12 +82,24 @@ test "a policy with a misspelled or impossible setting is refused" {
     `"growth":0.5`,
     `"growth":1.234`,
     `"deadline_ms":-1`,
+    `"hedge_after_ms":-1`,
+    `"hedge_after":50`,
     `"jitter":{"spread":101}`,
   )
 
   expect parse_policies(`[{"layer":"app","first_wait_ms":1,` + setting + "}]") fails json.Error {
     ..,
   }
+}
+
+fn read_hedge_after(ms: Str) -> Duration? {
+  parse_policies(`[{"layer":"app","first_wait_ms":1,"hedge_after_ms":` + ms + "}]")[0].hedge_after
+}
+
+test read_hedge_after {
+  "50"   => 50ms
+  "0"    => 0s
+  "null" => none
 }
 
 fn read_budget(budget: Str) -> Budget? {

@@ -9,6 +9,7 @@ test worded {
   :wait_too_short(-2ms, allowed) => "began 2ms before the previous attempt ended"
   :wait_too_short(9ms, allowed)  => "waited 9ms, and the least is 50ms"
   :wait_too_long(2s, allowed)    => "waited 2s, and the most is 100ms"
+  :hedged_too_soon(49ms, 50ms)   => "hedged after 49ms, and the least is 50ms"
   :past_deadline(1ms)            => "ended 1ms after the deadline"
   :ignored_hint("a", 1s)         => "came 1s sooner than the reply to a asked"
   :outlived_caller("a", 1s)      => "ended 1s after a gave up"
