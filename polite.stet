@@ -356,12 +356,13 @@ spec fn is_accused(flagged: [Violation], verdict: Verdict) -> Bool {
   }
 }
 
-// Nobody went past a limit or a deadline, or waited too little.
+// Nobody went past a limit or a deadline, waited too little or hedged too soon.
 spec fn keeps_policies(log: [Attempt], flagged: [Violation]) -> Bool {
   every attempt in log {
     not is_flagged(flagged, attempt, :limit)
       and not is_flagged(flagged, attempt, :deadline)
       and not is_flagged(flagged, attempt, :short_wait)
+      and not is_flagged(flagged, attempt, :early_hedge)
   }
 }
 

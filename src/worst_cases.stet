@@ -47,7 +47,7 @@ pub fn product(above: Bound, below: Bound) -> Bound {
 }
 
 // The most attempts that one call can make. That's fewer than `max_attempts` if even the shortest
-// waits don't leave room for them all before the deadline.
+// waits and hedges don't leave room for them all before the deadline.
 pub fn of_call(policy: Policy) -> Bound {
   claim result is :unlimited or result is :at_most(most) and most >= 1
   claim every attempts: Int {
@@ -60,7 +60,7 @@ pub fn of_call(policy: Policy) -> Bound {
   :at_most((by_count else by_time) else return :unlimited)
 }
 
-// Supposes that attempts take no time. Returns none if the waits needn't take any either.
+// Supposes that each retry comes as soon as it may. Returns none if they needn't take any time.
 fn attempts_within(policy: Policy, deadline: Span) -> Int? {
   claim if result is some(most) { most >= 1 }
   claim every attempts: Int {
@@ -72,25 +72,47 @@ fn attempts_within(policy: Policy, deadline: Span) -> Int? {
   schedule = Schedule(policy)
   var time_left: Duration = deadline
   for index, range in schedule.ranges {
-    invariant 0 <= time_left.micros() == deadline.micros() - least_time(policy, index + 1)
+    invariant 0 <= time_left.micros() == deadline.micros() - earliest_start(policy, index + 1)
+    invariant least_time(policy, index + 1) <= deadline.micros()
 
-    prove least_time(policy, index + 2) == least_time(policy, index + 1) + range.shortest.micros()
-    if range.shortest > time_left { return index + 1 }
-    time_left -= range.shortest
+    pace = quickest_pace(policy, range.shortest)
+    prove earliest_start(policy, index + 2) == earliest_start(policy, index + 1) + pace.gap.micros()
+    prove least_time(policy, index + 2) == max(
+      least_time(policy, index + 1),
+      earliest_start(policy, index + 2) + pace.overlap.micros(),
+    )
+    if pace.gap + pace.overlap > time_left { return index + 1 }
+    time_left -= pace.gap
   }
 
-  steady_wait = schedule.ranges[schedule.ranges.size - 1].shortest
+  steady = quickest_pace(policy, schedule.ranges[schedule.ranges.size - 1].shortest)
   prove every attempts: Int {
     if attempts > schedule.ranges.size {
-      least_time(policy, attempts)
-        == least_time(policy, schedule.ranges.size + 1)
-          + (attempts - schedule.ranges.size - 1) * steady_wait.micros()
+      least_time(policy, attempts) == max(
+        least_time(policy, schedule.ranges.size),
+        earliest_start(policy, schedule.ranges.size + 1)
+          + (attempts - schedule.ranges.size - 1) * steady.gap.micros()
+          + steady.overlap.micros(),
+      )
     }
   } by {
     time_grows_steadily(policy, schedule, attempts)
   }
 
-  if steady_wait == 0s { none } else { schedule.ranges.size + 1 + time_left / steady_wait }
+  if steady.gap == 0s { return none }
+  schedule.ranges.size + 1 + (time_left - steady.overlap) / steady.gap
+}
+
+// A retry starts `gap` after the previous attempt did, which then runs for `overlap` more.
+data Pace { gap: Duration, overlap: Duration }
+
+// A client can wait after an attempt that took no time, or hedge one that's just about to end.
+fn quickest_pace(policy: Policy, shortest: Duration) -> Pace {
+  if policy.hedge_after is some(delay) and delay < shortest {
+    Pace { gap: delay, overlap: 1us }
+  } else {
+    Pace { gap: shortest, overlap: 0s }
+  }
 }
 
 pub spec fn allows(bound: Bound, attempts: Int) -> Bool {
@@ -103,25 +125,49 @@ pub spec fn permits(policy: Policy, attempts: Int) -> Bool {
     and if policy.deadline is some(deadline) { least_time(policy, attempts) <= deadline.micros() }
 }
 
-// The shortest waits between this many attempts, in microseconds.
+// How soon this many attempts can all have ended, in microseconds. An attempt that's hedged has to
+// outlast the start of its hedge.
 pub spec fn least_time(policy: Policy, attempts: Int) -> Int {
   decreases attempts
   claim result >= 0
 
-  if attempts <= 1 {
+  if attempts <= 1 { return 0 }
+  is_hedged = least_gap(policy, attempts - 1) < shortest_wait(policy, attempts - 1)
+  max(
+    least_time(policy, attempts - 1),
+    earliest_start(policy, attempts) + if is_hedged { 1 } else { 0 },
+  )
+}
+
+// How long after a call began its attempt with this number can start.
+pub spec fn earliest_start(policy: Policy, number: Int) -> Int {
+  decreases number
+  claim result >= 0
+
+  if number <= 1 {
     0
   } else {
-    least_time(policy, attempts - 1) + shortest_wait(policy, attempts - 1)
+    earliest_start(policy, number - 1) + least_gap(policy, number - 1)
   }
+}
+
+spec fn least_gap(policy: Policy, retry: Int) -> Int {
+  wait = shortest_wait(policy, retry)
+  if policy.hedge_after is some(delay) { min(wait, delay.micros()) } else { wait }
 }
 
 proof fn time_grows_steadily(policy: Policy, schedule: Schedule, attempts: Int) {
   require waits.is_schedule_of(policy, schedule), attempts > schedule.ranges.size
   decreases attempts
+
+  spec steady = schedule.ranges.size
+  spec gap = least_gap(policy, steady)
+  spec overlap = if gap < shortest_wait(policy, steady) { 1 } else { 0 }
+
+  claim earliest_start(policy, attempts)
+    == earliest_start(policy, steady + 1) + (attempts - steady - 1) * gap
   claim least_time(policy, attempts)
-    == least_time(policy, schedule.ranges.size + 1)
-      + (attempts - schedule.ranges.size - 1)
-        * schedule.ranges[schedule.ranges.size - 1].shortest.micros()
+    == max(least_time(policy, steady), earliest_start(policy, attempts) + overlap)
 
   if attempts > schedule.ranges.size + 1 {
     time_grows_steadily(policy, schedule, attempts - 1)

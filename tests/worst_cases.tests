@@ -62,3 +62,59 @@ test "the fastest polite client makes exactly the worst case's attempts" (
   expect problems(log[..most], [policy]) == []
   expect problems(log, [policy]) != []
 }
+
+// The waits are 100, 200, 400 ms and so on.
+fn hedging(max_attempts: AttemptLimit?, hedge_after: Span, deadline: Span?) -> Bound {
+  worst_case([Policy { layer: "app", max_attempts, first_wait: 100ms, hedge_after, deadline }])
+}
+
+test hedging {
+  3, 50ms, none      => :at_most(3)
+  3, 50ms, 1s        => :at_most(3)
+  9, 50ms, 50ms      => :at_most(1)
+  9, 50ms, 100ms     => :at_most(2)
+  9, 50ms, 100_001us => :at_most(3)
+  9, 100ms, 100ms    => :at_most(2)
+  9, 150ms, 250ms    => :at_most(2)
+  9, 150ms, 251ms    => :at_most(3)
+  9, 1h, 300ms       => :at_most(3)
+  none, 50ms, 1h     => :at_most(72_000)
+  none, 0s, 0s       => :at_most(1)
+  none, 0s, 1us      => :unlimited
+}
+
+// Searches for the longest call that begins with `log` and has no violation. Times are in
+// microseconds, so that none is skipped.
+fn longest_polite_call(policy: Policy, log: [Attempt], from: Int, deadline: Int) -> Int {
+  var most = log.size
+  for start in from..=deadline {
+    for end in start..=deadline {
+      next = Attempt {
+        ..tried("{log.size}", 0, 0),
+        start: Moment.epoch() + start * 1us,
+        end: Moment.epoch() + end * 1us,
+      }
+
+      longer = log + [next]
+      if problems(longer, [policy]) != [] { continue }
+      most = max(most, longest_polite_call(policy, longer, start, deadline))
+      if most == policy.max_attempts { return most }
+    }
+  }
+
+  most
+}
+
+test "the worst case is the most attempts that any mix of waits and hedges gets away with" {
+  deadline = each(0..=5)
+  policy = Policy {
+    layer: "app",
+    max_attempts: 5,
+    first_wait: each(0..=2) * 1us,
+    growth: each(1.0, 2.0),
+    deadline: deadline * 1us,
+    hedge_after: each(0..=3) * 1us,
+  }
+
+  expect worst_case([policy]) == :at_most(longest_polite_call(policy, [], 0, deadline))
+}

@@ -96,6 +96,7 @@ spec fn keeps_policy(log: [Attempt], policy: Policy, at: Int) -> Bool {
     and not is_guilty(log, policy, 0s, at, :limit)
     and not is_guilty(log, policy, 0s, at, :deadline)
     and not is_guilty(log, policy, 0s, at, :short_wait)
+    and not is_guilty(log, policy, 0s, at, :early_hedge)
 }
 
 proof fn call_is_permitted(log: [Attempt], policy: Policy, call: [Size]) {
