@@ -137,6 +137,16 @@ fn main() {
 
   confirm(roaming.violations.count(found => found.problem is :ignored_hint(_, _)) == size / 2)
 
+  // The delays are 1 ms and 2 ms by turns.
+  overlapping = List.filled_by(1_000_000, n => {
+    Attempt { ..attempt("{n}", 0, n * 3 / 2, 2_000_000), is_safe_to_repeat: true }
+  })
+
+  hedging = Policy { ..policy, max_attempts: none, hedge_after: 2ms }
+  hedged = timed("one call, which keeps hedging", overlapping, [hedging])
+  confirm(hedged.violations.size == 500_000)
+  confirm(hedged.violations.all(found => found.problem == :hedged_too_soon(1ms, 2ms)))
+
   budgeted = Policy { ..policy, budget: Budget { percent: 20, window: 1h } }
   flooded = timed("one client, server and window", flood(500_000), [budgeted])
   confirm(flooded.violations.count(found => found.problem is :ignored_hint(_, _)) == 999_999)

@@ -73,6 +73,11 @@ test "attempts may only start together if hedge_after is 0" {
   expect problems(log, [Policy { ..app, hedge_after: 0s }]) == []
 }
 
+test "of two attempts that start together, one that takes no time comes first and isn't hedged" {
+  expect problems([tried("a", 0, 80), tried("b", 0, 0)], [Policy { ..app, hedge_after: 0s }])
+    == [too_short("a", 0s, 1)]
+}
+
 test "hedging too soon takes the wait's place among an attempt's violations" {
   strict = Policy { ..app, max_attempts: 1, deadline: 79ms, budget: no_retries }
   expect problems([tried("a", 0, 79), tried("b", 49, 80)], [strict]) == [

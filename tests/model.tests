@@ -19,6 +19,7 @@ fn drawn_policy(edit rng: Rng, layer: Str) -> Policy {
     jitter: jitters[rng.below(jitters.size)],
     deadline: if rng.below(3) == 0 { none } else { rng.below(20) * 1ms },
     budget: if rng.below(3) == 0 { none } else { drawn_budget(edit rng) },
+    hedge_after: if rng.below(2) == 0 { none } else { rng.below(6) * 1ms },
   }
 }
 
@@ -220,8 +221,14 @@ fn pacing_problems(
     (shortest, longest) = model_range(policy, call.size)
     held = max((quiet_until else previous.end) - previous.end, 0s)
     allowed = WaitRange { shortest, longest: longest + held }
-    if waited + tolerance < shortest { found.push(:wait_too_short(waited, allowed)) }
-    if waited - tolerance > longest + held { found.push(:wait_too_long(waited, allowed)) }
+    is_short = waited + tolerance < shortest
+    if policy.hedge_after is some(least) and this.start < previous.end {
+      delay = this.start - previous.start
+      if delay + tolerance < least and is_short { found.push(:hedged_too_soon(delay, least)) }
+    } else {
+      if is_short { found.push(:wait_too_short(waited, allowed)) }
+      if waited - tolerance > longest + held { found.push(:wait_too_long(waited, allowed)) }
+    }
   }
 
   found
@@ -267,14 +274,22 @@ fn model_problems(
   found.filter(choices => not choices.is_empty())
 }
 
-// Counts the attempts of clients that take no time and always wait the least. None is unlimited.
+// Counts the attempts of clients that always wait the least, or hedge if that's sooner. None is
+// unlimited.
 fn model_worst_case(policies: [Policy]) -> Int? {
   var total = 1
   for policy in policies {
     var attempts = 1, elapsed = 0s
     while policy.max_attempts != attempts {
-      elapsed += model_range(policy, attempts).0
-      if policy.deadline is some(deadline) and elapsed > deadline { break }
+      var starts = List<Duration>()
+      retried = elapsed + model_range(policy, attempts).0
+      if retried <= (policy.deadline else retried) { starts.push(retried) }
+      if policy.hedge_after is some(delay) {
+        has_ended = policy.deadline is some(deadline) and elapsed + delay >= deadline
+        if not has_ended { starts.push(elapsed + delay) }
+      }
+
+      elapsed = starts.min() else break
       if attempts > 25 { return none }  // No limit or deadline that's drawn allows this many.
       attempts += 1
     }
