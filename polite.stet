@@ -196,6 +196,11 @@ pub fn audit(log: [Attempt], declared: [Policy], options: Options = Options {}) 
     }
   }
 
+  // Rule 10. A hedge that's on time is never flagged for its wait or its delay.
+  claim if succeeds {
+    accepts_timely_hedges(log, declared, options.tolerance, result.violations)
+  }
+
   input.check_times(log)
   layers = input.find_layers(log, declared)
   links = input.link_parents(log)
@@ -212,6 +217,7 @@ pub fn audit(log: [Attempt], declared: [Policy], options: Options = Options {}) 
   flagged = violations.in_log_order(log, findings)
   proof verdicts_match_violations(log, found, flagged, judged)
   proof fair_waits_are_accepted(log, declared, grouped, options.tolerance, flagged)
+  proof timely_hedges_are_accepted(log, declared, grouped, options.tolerance, flagged)
   loads = multiplication.measure(grouped, declared)
   proof if options.tolerance == 0s and keeps_policies(log, flagged) {
     operations_are_permitted(log, declared, grouped, flagged)
@@ -225,6 +231,26 @@ pub fn audit(log: [Attempt], declared: [Policy], options: Options = Options {}) 
     requests,
     orphans,
     clients: judged,
+  }
+}
+
+// Rule 11. Adding `hedge_after` to any of the policies never gets an attempt flagged that had no
+// violation without it.
+pub proof fn hedging_accuses_nobody(
+  log: [Attempt],
+  plain: [Policy],
+  hedging: [Policy],
+  options: Options,
+) {
+  require adds_hedging(plain, hedging)
+  claim if (some(audit(log, plain, options).violations) catch _ { none }) is some(before)
+      and (some(audit(log, hedging, options).violations) catch _ { none }) is some(after) {
+    flags_no_others(log, before, after)
+  }
+
+  if (some(audit(log, plain, options).violations) catch _ { none }) is some(before)
+      and (some(audit(log, hedging, options).violations) catch _ { none }) is some(after) {
+    hedging_flags_no_others(log, plain, hedging, options.tolerance, before, after)
   }
 }
 
@@ -343,6 +369,40 @@ spec fn are_accurate(log: [Attempt], declared: [Policy], flagged: [Violation]) -
         and policy_of(declared, attempt) is some(policy)
         and is_accurate(log, policy, at, violation.problem)
     }
+  }
+}
+
+spec fn accepts_timely_hedges(
+  log: [Attempt],
+  declared: [Policy],
+  tolerance: Span,
+  flagged: [Violation],
+) -> Bool {
+  every at, attempt in log {
+    every previous, hedged in log {
+      if is_previous(log, at, previous)
+          and attempt.start < hedged.end
+          and policy_of(declared, attempt)?.hedge_after is some(least)
+          and attempt.start.micros() + tolerance.micros()
+            >= hedged.start.micros() + least.micros() {
+        not is_flagged(flagged, attempt, :short_wait)
+          and not is_flagged(flagged, attempt, :long_wait)
+          and not is_flagged(flagged, attempt, :early_hedge)
+      }
+    }
+  }
+}
+
+// Each policy is the same, or has gained a `hedge_after`.
+spec fn adds_hedging(plain: [Policy], hedging: [Policy]) -> Bool {
+  plain.size == hedging.size and every index, policy in hedging {
+    plain[index] == policy or plain[index] == Policy { ..policy, hedge_after: none }
+  }
+}
+
+spec fn flags_no_others(log: [Attempt], before: [Violation], after: [Violation]) -> Bool {
+  every at in 0..log.size {
+    if has_violation(log, after, at) { has_violation(log, before, at) }
   }
 }
 

@@ -59,6 +59,8 @@ pub spec fn shortest_wait(policy: Policy, retry: Int) -> Int {
 pub spec fn longest_wait(policy: Policy, retry: Int) -> Int {
   opaque
 
+  claim result >= 0
+
   base = base_rounded_up(policy, retry - 1)
   fine = match policy.jitter {
     :exact | :full | :equal => base

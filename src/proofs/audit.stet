@@ -63,6 +63,72 @@ proof fn fair_waits_are_accepted(
   }
 }
 
+proof fn timely_hedges_are_accepted(
+  log: [Attempt],
+  declared: [Policy],
+  grouped: [operations.Operation],
+  tolerance: Span,
+  flagged: [Violation],
+) {
+  require operations.is_grouped(log, grouped), flags_exactly(log, declared, tolerance, flagged)
+  claim accepts_timely_hedges(log, declared, tolerance, flagged)
+
+  prove every at in 0..log.size {
+    every previous in 0..log.size {
+      if is_previous(log, at, previous) {
+        every other in 0..log.size {
+          if is_previous(log, at, other) { other == previous }
+        }
+      }
+    }
+  } by {
+    if is_previous(log, at, previous) { operations.has_one_previous(log, grouped, at, previous) }
+  }
+}
+
+proof fn hedging_flags_no_others(
+  log: [Attempt],
+  plain: [Policy],
+  hedging: [Policy],
+  tolerance: Span,
+  before: [Violation],
+  after: [Violation],
+) {
+  require adds_hedging(plain, hedging)
+  require flags_exactly(log, plain, tolerance, before),
+    flags_exactly(log, hedging, tolerance, after)
+  claim flags_no_others(log, before, after)
+
+  prove every at, attempt in log {
+    if has_violation(log, after, at) { has_violation(log, before, at) }
+  } by {
+    if after.first_where(found => is_about(found, attempt)) is some(violation)
+        and policy_of(plain, attempt) is some(was)
+        and policy_of(hedging, attempt) is some(policy) {
+      kind = violations.kind_of(violation.problem)
+      prove is_flagged(after, attempt, kind)
+      if was != policy { guilt_is_not_new(log, was, policy, tolerance, at, kind) }
+      prove is_flagged(before, attempt, kind) or is_flagged(before, attempt, :short_wait)
+    }
+  }
+}
+
+// A hedge that's too soon would have been a wait that's too short.
+proof fn guilt_is_not_new(
+  log: [Attempt],
+  plain: Policy,
+  hedging: Policy,
+  tolerance: Span,
+  at: Int,
+  kind: Kind,
+) {
+  require plain == Policy { ..hedging, hedge_after: none },
+    is_guilty(log, hedging, tolerance, at, kind)
+  claim is_guilty(log, plain, tolerance, at, if kind is :early_hedge { :short_wait } else { kind })
+
+  ranges.hedging_keeps_range(plain, hedging, retry_of(log, at))
+}
+
 // Rule 6 rests on this. Each call keeps to its own policy, and has a parent of its own.
 proof fn operations_are_permitted(
   log: [Attempt],
@@ -113,8 +179,11 @@ proof fn waits_add_up(log: [Attempt], policy: Policy, call: [Size], k: Int) {
   require operations.is_whole_call(log, call), operations.is_in_order(log, call), 0 <= k < call.size
   require every at in call { keeps_policy(log, policy, at) }
   decreases k
-  claim log[call[k]].end.micros() - log[call[0]].start.micros()
-    >= worst_cases.least_time(policy, k + 1)
+  claim log[call[k]].start.micros() - log[call[0]].start.micros()
+    >= worst_cases.earliest_start(policy, k + 1)
+  claim any j in 0..=k {
+    log[call[j]].end.micros() - log[call[0]].start.micros() >= worst_cases.least_time(policy, k + 1)
+  }
 
   if k > 0 {
     waits_add_up(log, policy, call, k - 1)
