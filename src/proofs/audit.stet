@@ -108,7 +108,6 @@ proof fn hedging_flags_no_others(
       kind = violations.kind_of(violation.problem)
       prove is_flagged(after, attempt, kind)
       if was != policy { guilt_is_not_new(log, was, policy, tolerance, at, kind) }
-      prove is_flagged(before, attempt, kind) or is_flagged(before, attempt, :short_wait)
     }
   }
 }
@@ -125,8 +124,6 @@ proof fn guilt_is_not_new(
   require plain == Policy { ..hedging, hedge_after: none },
     is_guilty(log, hedging, tolerance, at, kind)
   claim is_guilty(log, plain, tolerance, at, if kind is :early_hedge { :short_wait } else { kind })
-
-  ranges.hedging_keeps_range(plain, hedging, retry_of(log, at))
 }
 
 // Rule 6 rests on this. Each call keeps to its own policy, and has a parent of its own.

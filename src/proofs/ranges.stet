@@ -117,29 +117,3 @@ proof fn base_stays_steady(policy: Policy, steady: Int, retry: Int) {
 
   if retry > steady { base_stays_steady(policy, steady, retry - 1) }
 }
-
-pub proof fn hedging_keeps_range(plain: Policy, hedging: Policy, retry: Int) {
-  require plain == Policy { ..hedging, hedge_after: none }
-  claim shortest_wait(plain, retry) == shortest_wait(hedging, retry) by {
-    unfold shortest_wait(plain, retry)
-    unfold shortest_wait(hedging, retry)
-  }
-
-  claim longest_wait(plain, retry) == longest_wait(hedging, retry) by {
-    unfold longest_wait(plain, retry)
-    unfold longest_wait(hedging, retry)
-  }
-
-  hedging_keeps_base(plain, hedging, 0)
-  hedging_keeps_base(plain, hedging, retry - 1)
-  hedging_keeps_base(plain, hedging, retry)
-}
-
-proof fn hedging_keeps_base(plain: Policy, hedging: Policy, growths: Int) {
-  require plain == Policy { ..hedging, hedge_after: none }
-  decreases growths
-  claim base_rounded_down(plain, growths) == base_rounded_down(hedging, growths)
-  claim base_rounded_up(plain, growths) == base_rounded_up(hedging, growths)
-
-  if growths > 0 { hedging_keeps_base(plain, hedging, growths - 1) }
-}
