@@ -1,4 +1,5 @@
-import polite { Attempt, Options, Outcome, Policy, Problem, Span, audit }
+import json
+import polite { Attempt, Options, Outcome, Policy, Problem, Span, audit, parse_log }
 
 pub fn at_ms(ms: Int) -> Moment { Moment.epoch() + ms * 1ms }
 
@@ -42,6 +43,8 @@ pub const lenient_layers = [lenient("app"), lenient("api"), lenient("db")]
 pub const three_tries =
   ["app", "db"].map(layer => Policy { layer, max_attempts: 3, first_wait: 100ms })
 
+pub const payment_layers = ["app", "api", "pay"].map(layer => Policy { ..three_tries[0], layer })
+
 // Audits a log, and returns each problem with its attempt's id.
 pub fn problems(
   log: [Attempt],
@@ -50,4 +53,14 @@ pub fn problems(
 ) -> List<(Text, Problem)> {
   audit(log, policies, Options { tolerance }).violations
     .map(found => (found.attempt, found.problem))
+}
+
+// The attempt as a line of a log, with more fields that are given as JSON.
+pub fn logged(attempt: Attempt, fields: [Text] = []) -> Text {
+  json.encode(attempt).trim_suffix("}") + fields.map(field => ",{field}").join("") + "}\n"
+}
+
+pub fn refusal(log: Str) -> Text {
+  _ = parse_log(log) catch e { return "{e}" }
+  "accepted"
 }

@@ -1,6 +1,6 @@
 import json
 import polite { Attempt, BadLine, Budget, Policy, parse_log, parse_policies }
-import ./helpers { at_ms, tried }
+import ./helpers { at_ms, refusal, tried }
 
 const who = `"id":"b","layer":"db","client":"api-1","operation":"charge"`
 const when = `"start":"1970-01-01T00:00:01Z","end":"1970-01-01T01:00:01.5+01:00"`
@@ -140,11 +140,6 @@ test "a refusal says which line and field are wrong" {
 }
 
 fn hinted(fields: Str) -> Text { line(`"outcome":"unknown",` + fields) }
-
-fn refusal(text: Str) -> Text {
-  _ = parse_log(text) catch e { return "{e}" }
-  "accepted"
-}
 
 test "a hint under the wrong name is refused, with the name to use" {
   bad = hinted(each(`"retry_after": 30`, `"retry_after": "30", "retry_after_ms": null`))
