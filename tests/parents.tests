@@ -45,3 +45,51 @@ test "a line that has `parent` is taken at its word" {
   expect parse_log(logged(a, [`"parent_id": "x"`, `"parent": "p"`]))
     == [Attempt { ..a, parent: "p" }]
 }
+
+fn escaped(name: Str, at: Size) -> Text {
+  name[..at] + `\u` + Int(name[at]).hex(4) + name[at + 1..]
+}
+
+test "a line is refused just when it would lose a parent, however that's written" {
+  name = each(other_names)
+  spelling = each(name, escaped(name, 0), escaped(name, 6))
+  values = each(
+    "",
+    "null",
+    `""`,
+    `null|""`,
+    `"x"`,
+    `" "`,
+    `"null"`,
+    `"\ud800"`,
+    "0",
+    "1e999",
+    "false",
+    "[]",
+    `{}`,
+    `"x"|null`,
+    `""|"x"`,
+  )
+    .split('|')
+    .filter(value => value != "")
+
+  // None of these is a parent, and nor is any a reason to refuse the line.
+  other = each(
+    Text(`"host":7,"host":8`),
+    `"tags":{"parent":"x","parent_id":"x"},"note":"parent"`,
+    `"parent_pid":1,"ParentId":"x","note":"\"parentId\":1 \ud800"`,
+    `"deep":` + "[".repeat(200) + "]".repeat(200),
+  )
+
+  attempt = Attempt { ..a, retry_after: each(none, 1s) }
+  fields = values.map(value => "\"{spelling}\" : {value}") + [other]
+  if values.all(value => value is "null" | `""`) {
+    expect parse_log(logged(attempt, fields)) == [attempt]
+  } else {
+    expect refusal(logged(attempt, fields)) == "line 1: \"{name}\": isn't read, so use parent"
+  }
+
+  expect parse_log(logged(attempt, fields + [`"p\u0061rent":null`])) == [attempt]
+  child = Attempt { ..attempt, parent: "p" }
+  expect parse_log(logged(child, fields)) == [child]
+}
