@@ -47,4 +47,4 @@ None.
 - If a call changes hands, each client's own retries of it are followed separately in finding groups.
 - A herd that's spread over more than the window, or that loses members between waves, is reported as several groups, which may overlap. If its members drift apart by more than the window, as when replies take varying times, it may not be reported at all.
 - An attempt's JSON may have unknown fields, and a policy's may not. A policy with no `max_attempts` has no limit.
-- Only a `retry_after` at the top level of a line gets it refused, whatever its type. If the name is repeated, any value but null counts.
+- Only at the top level of a line does a `retry_after`, or a parent under another name, get it refused, whatever its type. If the name is repeated, one value that would be lost is enough.

@@ -28,16 +28,37 @@ fn parse_attempt(line: Str) -> Attempt fails json.Error {
     fail error.with_logged_path("retry_after")
   }
 
+  if attempt.parent is none { refuse_misnamed_parent(line) }
   attempt
 }
+
+// Unknown fields may be repeated or deeply nested, so those mustn't fail a line's second parse.
+const any_fields = json.Options { allow_duplicates: true, keep_deeper_raw: true }
 
 fn has_misnamed_hint(line: Str) -> Bool fails json.Error {
   // Parsing every line again would double the time. An escape could spell the name too.
   if not line.contains(`"retry_after"`) and not line.contains(`\u`) { return false }
 
-  // Unknown fields may be repeated or deeply nested, so those mustn't fail here.
-  parsed = json.parse_with(line, json.Options { allow_duplicates: true, keep_deeper_raw: true })
+  parsed = json.parse_with(line, any_fields)
   parsed.root().entries().any(field => field.name == "retry_after" and field.value.has_value())
+}
+
+const other_parent_names: List<Text> = ["parent_id", "parentId", "parent_span_id", "parentSpanId"]
+
+// Skipping such a field would make the attempt an original request, which hides its repeats.
+fn refuse_misnamed_parent(line: Str) fails json.Error {
+  if not other_parent_names.any(name => line.contains(name)) and not line.contains(`\u`) { return }
+
+  parsed = json.parse_with(line, any_fields)
+  if parsed.root().get("parent") is not none { return }  // Even a null is taken at its word.
+  for field in parsed.root().entries() {
+    if other_parent_names.has(field.name)
+        and field.value.has_value()
+        and field.value.as_text() != "" {
+      // An error only shows a name that was looked up.
+      fail parsed.at(field.name).error("isn't read, so use parent")
+    }
+  }
 }
 
 // An unknown field is refused, since a misspelled limit would otherwise never be checked.
