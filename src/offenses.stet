@@ -176,11 +176,21 @@ pub spec fn may_be_done_twice(log: [Attempt], a: Int, b: Int) -> Bool {
   a != b
     and terms.same_work(log, a, b)
     and terms.same_request(log, a, b)
-    and not terms.passes_on(log, a)
-    and not terms.passes_on(log, b)
+    and ((not terms.passes_on(log, a) and not terms.passes_on(log, b))
+      or pass_on_same_work(log, a, b))
     and not log[a].is_safe_to_repeat
     and log[a].outcome is :success | :unknown
     and log[b].outcome is :success | :unknown
+}
+
+// Both pass on work that's the same by any route, and aren't in or below a circle.
+pub spec fn pass_on_same_work(log: [Attempt], a: Int, b: Int) -> Bool {
+  terms.passes_on(log, a)
+    and terms.passes_on(log, b)
+    and terms.top_of(log, a) is not none
+    and terms.parent_of(log, a) is some(above_a)
+    and terms.parent_of(log, b) is some(above_b)
+    and same_by_any_route(log, above_a, above_b)
 }
 
 // The answer to `earlier` asked for a pause, and had come by the time that `at` started.

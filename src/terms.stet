@@ -112,13 +112,26 @@ pub spec fn same_operation_within(log: [Attempt], a: Int, b: Int, links: Int) ->
     and same_operation_within(log, above_a, above_b, links - 1)
 }
 
-// What an unsafe repeat goes by. The routes only have to match for work that's being passed on.
+// What an unsafe repeat goes by. Two attempts that pass work on match whenever their parents do,
+// except in or below a circle, where their routes have to match.
 pub spec fn same_by_any_route(log: [Attempt], a: Int, b: Int) -> Bool {
   same_operation(log, a, b)
     or (same_work(log, a, b)
       and same_request(log, a, b)
-      and not passes_on(log, a)
-      and not passes_on(log, b))
+      and are_passed_on_alike(log, a, b, if top_of(log, a) is none { 0 } else { log.size }))
+}
+
+// Neither passes its work on, or else both do, and the same is true of their parents.
+pub spec fn are_passed_on_alike(log: [Attempt], a: Int, b: Int, links: Int) -> Bool {
+  decreases links
+
+  if not passes_on(log, a) and not passes_on(log, b) { return true }
+  links > 0
+    and passes_on(log, a)
+    and passes_on(log, b)
+    and parent_of(log, a) is some(above_a)
+    and parent_of(log, b) is some(above_b)
+    and are_passed_on_alike(log, above_a, above_b, links - 1)
 }
 
 pub spec fn passes_on(log: [Attempt], at: Int) -> Bool {

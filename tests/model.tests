@@ -116,10 +116,12 @@ fn has_same_name(a: Attempt, b: Attempt) -> Bool {
 
 // Two attempts are the same work, for unsafe repeats, if this is the same.
 fn work(log: [Attempt], attempt: Attempt) -> Text {
-  if log.any(other => attempt.parent == other.id and has_same_name(attempt, other)) {
+  parent = log.first_where(other => attempt.parent == other.id and has_same_name(attempt, other))
+    else return "{attempt.layer} {attempt.operation} for {origin(log, attempt)}"
+  if chain(log, attempt) is none {
     "passed on by {path(log, attempt)}"
   } else {
-    "{attempt.layer} {attempt.operation} for {origin(log, attempt)}"
+    "passed on from {work(log, parent)}"
   }
 }
 

@@ -44,3 +44,50 @@ test "if the first proxy succeeded too, each attempt repeats its like" {
   expect found([r, Attempt { ..c1, outcome: :success }, k1, f, c2, k2])
     == [("c2", :unsafe_repeat("c1")), ("k2", :unsafe_repeat("k1"))]
 }
+
+// A route is a charge, and then each attempt that passes it on in turn.
+data Hop { outcome: Outcome, is_safe_to_repeat: Bool }
+type Route = List<Hop> where it.size <= 4
+type Routes = List<Route> where it.size <= 4
+
+// What r causes if it takes each route in turn.
+fn take_routes(routes: [Route]) -> List<Attempt> {
+  var log = List<Attempt>()
+  for number, route in routes {
+    log.push(Attempt { ..f, id: "{number}", operation: "route {number}" })
+    for depth, hop in route {
+      made = charge(
+        "{number}.{depth}",
+        log[log.size - 1].id,
+        number * 100,
+        number * 100 + 50,
+        hop.outcome,
+      )
+      log.push(Attempt { ..made, is_safe_to_repeat: hop.is_safe_to_repeat })
+    }
+  }
+
+  log
+}
+
+test "a charge is flagged just when one that was passed on as often may have been made" (
+  routes: Routes,
+) {
+  // r is an original request, an orphan, or a circle, where passed-on work goes by its route.
+  parent: Text? = each(none, "lost", "r")
+  var expected = List<(Text, Problem)>()
+  for number, route in routes {
+    for depth in 0..route.size {
+      if parent == "r" and depth > 0 { break }
+      peers = routes.map(other => other.get(depth))
+      first = peers.find_where(hop => hop?.outcome is some(:success | :unknown)) else continue
+      if first < number and peers.any(hop => hop?.is_safe_to_repeat == false) {
+        expected.push(("{number}.{depth}", :unsafe_repeat("{first}.{depth}")))
+      }
+    }
+  }
+
+  log = [Attempt { ..r, parent }] + take_routes(routes)
+  expect found(log) == expected
+  expect found(log.reversed()) == expected.reversed()
+}
