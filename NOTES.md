@@ -1,12 +1,12 @@
 # Notes
 
 ## Open questions about the spec
-None.
+- Should passed-on attempts match if they were passed on different numbers of times? They don't, since their parents aren't the same work. So if two proxies in a row log a failure above a charge that succeeded, and a fallback passes the charge on just once, the double charge isn't flagged.
 
 ## Rules that must always hold
 1. A wait inside my policy's random range is never called too short or too long.
 2. Retrying after a permanent error is always flagged, whatever the policy or the tolerance.
-3. Repeating unsafe work that may have been done is always flagged, by any route within a request, whatever the policy or the tolerance.
+3. Repeating unsafe work that may have been done is always flagged, by any route within a request, whatever the policy or the tolerance. So if two passed-on attempts may both have done the same unsafe work, at least one is flagged.
 4. Each attempt belongs to exactly one original request, or is listed as an orphan.
 5. A client that keeps to its policy and budget, its servers' hints and its caller's patience, and gives different work different names, is never accused.
 6. If nobody breaks a policy, no operation is tried more often than the worst case says.

@@ -216,6 +216,7 @@ pub fn audit(log: [Attempt], declared: [Policy], options: Options = Options {}) 
   spec found = findings
   flagged = violations.in_log_order(log, findings)
   proof verdicts_match_violations(log, found, flagged, judged)
+  proof routes.passing_on_keeps_work(log, links, ancestries)
   proof fair_waits_are_accepted(log, declared, grouped, options.tolerance, flagged)
   proof timely_hedges_are_accepted(log, declared, grouped, options.tolerance, flagged)
   loads = multiplication.measure(grouped, declared)

@@ -1,13 +1,18 @@
 // Works out which attempts are the same work, whatever route their request took to each of them.
 import ./ancestry { Ancestry, Link, is_traced }
 import ./attempts { Attempt }
+import ./offenses
 import ./operations { Operation, is_grouped, is_in_order }
-import ./terms { passes_on, same_by_any_route, same_operation, same_operation_within, same_request }
+import ./terms {
+  are_passed_on_alike, passes_on, same_by_any_route, same_operation, same_operation_within,
+  same_request,
+}
 
 part proofs/routes
 
-// What tells work apart within one request. Work that's only being passed on goes by its route.
-type Work = named(layer: Str, operation: Str) | passed_on(leader: Size)
+// What tells work apart within one request. Counting the times that it was passed on keeps an
+// attempt from repeating its own parent. Work that has no such count goes by its route.
+type Work = named(layer: Str, operation: Str, passes: Size) | by_route(leader: Size)
 
 // Returns the attempts at each piece of work, in order. It may leave out work that's safe, or that
 // was only tried once.
@@ -22,12 +27,14 @@ pub fn group(
 
   leaders = leaders_of(log, grouped)
   origins = find_origins(log, links, ancestries, leaders)
+  passes = count_passes(log, links, ancestries)
   prove every a in 0..log.size {
     every b in 0..log.size {
-      same_by_any_route(log, a, b) == (origins[a] == origins[b] and same_within(log, leaders, a, b))
+      same_by_any_route(log, a, b)
+        == (origins[a] == origins[b] and same_within(log, passes, leaders, a, b))
     }
   } by {
-    routes_match(log, links, ancestries, a, b, log.size)
+    works_match(log, links, ancestries, passes, leaders, a, b)
   }
 
   // One map of all the log's work would be simpler, but it's much slower than one for each request.
@@ -39,7 +46,7 @@ pub fn group(
     }
 
     if request.size < 2 or request.all(at => log[at].is_safe_to_repeat) { continue }
-    works.append(split_by_work(log, links, leaders, request))
+    works.append(split_by_work(log, passes, leaders, request))
   }
 
   works
@@ -115,6 +122,38 @@ fn find_origins(
   origins
 }
 
+// For each attempt, returns how many times in a row its work was passed on to reach it. That's none
+// if it passes work on in or below a circle.
+fn count_passes(log: [Attempt], links: [Link], ancestries: [Ancestry]) -> List<Size?> {
+  proved require is_traced(log, links, ancestries)
+  claim are_counted(log, links, ancestries, result)
+
+  var passes = List<Size?>.filled(log.size, 0)
+  order = ancestry.parents_first(ancestries)
+  for k, at in order {
+    invariant passes.size == log.size
+    invariant every j in 0..k { is_counted(log, links, ancestries, passes, order[j]) }
+    invariant every j in k..order.size { passes[order[j]] == 0 }
+
+    proof ancestry.parent_comes_first(log, links, ancestries, order, k)
+    if links[at] is :parent(up)
+        and log[up].layer == log[at].layer
+        and log[up].operation == log[at].operation {
+      passes[at] = if ancestries[at] is :ends(_, _) {
+        passes[up].map(count => count + 1)
+      } else {
+        none
+      }
+    }
+  }
+
+  prove every at in 0..log.size {
+    order.has(at) and is_counted(log, links, ancestries, passes, at)
+  }
+
+  passes
+}
+
 fn split_by_origin(origins: [Size]) -> List<List<Size>> {
   proved require every origin in origins { origin < origins.size }
   claim result.size == origins.size
@@ -127,21 +166,19 @@ fn split_by_origin(origins: [Size]) -> List<List<Size>> {
 
 fn split_by_work(
   log: [Attempt],
-  links: [Link],
+  passes: [Size?],
   leaders: [Size],
   request: [Size],
 ) -> List<List<Size>> {
-  proved require links.size == log.size,
-    every at, link in links { ancestry.is_link_of(log, at, link) }
-  proved require is_request(log, leaders, request)
+  proved require is_request(log, passes, leaders, request)
   claim are_whole(log, result) and every at in request { is_covered(log, result, at) }
 
   var works = List<List<Size>>()
-  by_work = request.group_by(at => work_of(log, links, leaders, at))
+  by_work = request.group_by(at => work_of(log, passes, leaders, at))
   prove every work, attempts in by_work {
     is_whole_work(log, attempts) and attempts.all_distinct(at => at)
   } by {
-    filter_is_work(log, links, leaders, request, work, attempts)
+    filter_is_work(log, passes, leaders, request, work, attempts)
   }
 
   for _, attempts in by_work {
@@ -166,15 +203,9 @@ fn in_order(log: [Attempt], attempts: [Size]) -> List<Size> {
   attempts.sorted_by(at => (log[at].start, log[at].end, at))
 }
 
-fn work_of(log: [Attempt], links: [Link], leaders: [Size], at: Size) -> Work {
-  attempt = log[at]
-  if links[at] is :parent(up)
-      and log[up].layer == attempt.layer
-      and log[up].operation == attempt.operation {
-    :passed_on(leaders[at])
-  } else {
-    :named(attempt.layer, attempt.operation)
-  }
+fn work_of(log: [Attempt], passes: [Size?], leaders: [Size], at: Size) -> Work {
+  count = passes[at] else return :by_route(leaders[at])
+  :named(log[at].layer, log[at].operation, count)
 }
 
 pub spec fn are_whole(log: [Attempt], works: [List<Size>]) -> Bool {

@@ -121,6 +121,19 @@ fn main() {
   confirm(routes.violations.size == size / 2 - 1)
   confirm(routes.violations.all(found => found.problem == :unsafe_repeat("{size - 1}")))
 
+  // Below its first attempt, each of two routes passes the same charge on all the way down.
+  relayed = timed("two long routes", List.filled_by(size, n => {
+    made = Attempt { ..attempt("{n}", 0, n % 2, n % 2), outcome: :success }
+    if n < 2 {
+      Attempt { ..made, parent: "lost", operation: "route {n}" }
+    } else {
+      Attempt { ..made, parent: "{n - 2}", operation: "charge" }
+    }
+  }))
+
+  confirm(relayed.violations.size == size / 2 - 1)
+  for n, found in relayed.violations { confirm(found.problem == :unsafe_repeat("{2 * n + 2}")) }
+
   for clients in [3, size / 3] {
     herd = timed("a herd of {clients}", List.filled_by(size, n => {
       attempt("{n}", n % clients, n / clients * 100, n / clients * 100)

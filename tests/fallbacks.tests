@@ -103,7 +103,7 @@ test "an attempt with its parent's layer and name is only passing the work on" {
   expect problems([buy, passed], policies) == []
 }
 
-test "work that's passed on is still matched by its route, and by no other" {
+test "work that's passed on is matched by its own route and by others" {
   log = [
     r,
     p,
@@ -115,7 +115,8 @@ test "work that's passed on is still matched by its route, and by no other" {
     charge("d3", "c2", 330, 580, :success),
   ]
 
-  expect problems(log, policies) == [("d2", :unsafe_repeat("d1")), ("c2", :unsafe_repeat("c1"))]
+  expect problems(log, policies)
+    == [("d2", :unsafe_repeat("d1")), ("c2", :unsafe_repeat("c1")), ("d3", :unsafe_repeat("d1"))]
 }
 
 data Provider { hops: Hops, passes_on: Bool, outcome: Outcome }
@@ -151,9 +152,14 @@ test "a charge is flagged just when that request may already have charged that o
     log.push(Attempt { ..r, id: client, client })
     for order in ["17", "18"] {
       log.append(checkout(client, order, providers))
-      first =
-        providers.find_where(provider => provider.outcome is :success | :unknown) else continue
-      for number in first + 1..providers.size { expected.push("{client} {order} {number} charge") }
+      for number, provider in providers {
+        name = "{client} {order} {number}"
+        charged = providers[..number].filter(earlier => earlier.outcome is :success | :unknown)
+        if not charged.is_empty() { expected.push("{name} charge") }
+        if provider.passes_on and charged.any(earlier => earlier.passes_on) {
+          expected.push("{name} passed")
+        }
+      }
     }
   }
 

@@ -338,14 +338,19 @@ test "no repeat is hidden, whatever parent the original requests are given" (
     at = log.find_where(attempt => attempt.id == violation.attempt) else panic("it's in the log")
     own = found.filter(v => v.attempt == violation.attempt)
 
-    // A request with its new parent's name now passes that work on, so it only matches by route.
+    // A request with its new parent's name now passes that work on once more than other routes do.
     is_passed_on = log.any(parent => parent.id == wrong and has_same_name(parent, log[at]))
       and (chain(log, log[at])?.last() is some(top)
         and top.parent is none
         and has_same_name(top, log[at]))
+
+    // Passed-on work that's now in or below a circle only matches by route.
+    is_circled = log.any(parent => log[at].parent == parent.id and has_same_name(parent, log[at]))
+      and chain(damaged, damaged[at]) is none
     match violation.problem {
       :after_permanent_error(_) => expect own.any(v => v.problem is :after_permanent_error(_))
-      :unsafe_repeat(_) if is_passed_on and unsafe_problems(log, paths, at).is_empty() => {}
+      :unsafe_repeat(_)
+        if (is_passed_on or is_circled) and unsafe_problems(log, paths, at).is_empty() => {}
       :unsafe_repeat(_) => expect own.any(v => v.problem is :unsafe_repeat(_))
       :ignored_hint(_, _) => expect own.any(v => v.problem is :ignored_hint(_, _))
       else => {}

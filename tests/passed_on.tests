@@ -45,6 +45,10 @@ test "if the first proxy succeeded too, each attempt repeats its like" {
     == [("c2", :unsafe_repeat("c1")), ("k2", :unsafe_repeat("k1"))]
 }
 
+test "what a passed-on attempt says doesn't count for its parent" {
+  expect found([r, c1, k1, f, c2]) == []
+}
+
 // A route is a charge, and then each attempt that passes it on in turn.
 data Hop { outcome: Outcome, is_safe_to_repeat: Bool }
 type Route = List<Hop> where it.size <= 4
