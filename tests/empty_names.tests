@@ -38,3 +38,17 @@ test "an attempt that isn't read from JSON may have an empty id or parent" {
   expect audit([child], three_tries).orphans.map(orphan => orphan.reason) == [:missing_ancestor("")]
   expect audit([tried("", 0, 10), child], three_tries).requests.values() == [["", "a"]]
 }
+
+test "each name is read as it's written, except an empty id, parent or server" (drawn: Text) {
+  names: List<Text> = ["", " ", drawn]
+  (id, parent, server, other) = (each(names), each(names), each(names), each(names))
+  written = Attempt { ..a, id, parent, server, layer: other, client: other, operation: other }
+  if id == "" {
+    expect refusal(logged(written)).starts_with(`line 1: "id": `)
+    return
+  }
+
+  found = parse_log(logged(written))[0]
+  expect found.parent != "" and found.server != ""
+  expect Attempt { ..found, parent: found.parent else "", server: found.server else "" } == written
+}
