@@ -28,7 +28,7 @@
 - A hint outranks the random range. A wait that's inside the range but shorter than a hint is accepted as a wait, and flagged as an ignored hint.
 - A hint never shortens the shortest wait, and never extends a deadline.
 - A hint at an operation binds whichever client tries that operation next. A hint from other work only binds the client that got it.
-- Servers' names are compared exactly, and an empty one is a name like any other.
+- Names are compared exactly. In an attempt that `parse_log` didn't read, an empty id, parent or server is a name like any other.
 - A budget never lengthens a wait. So a client that holds a retry until it can afford it may be flagged for waiting too long.
 - If a call changes hands, each retry counts in the budget and the verdict of the client that made it, even if that client didn't make the first attempt.
 - A caller's retry that redoes lower work is a repeat. So the rules on permanent errors, unsafe operations and hints look across a caller's retries. Limits, waits and deadlines start again for each of them.

@@ -346,6 +346,7 @@ pub fn worst_case(chain: [Policy]) -> Bound {
 // Reads a log with one JSON object on each line. Blank lines and unknown fields are skipped, but a
 // line that has `retry_after` and no `retry_after_ms` is refused, since its hint would be lost. So
 // is one that has `parent_id`, `parentId`, `parent_span_id` or `parentSpanId` in place of `parent`.
+// An empty `parent` or `server` means none, and a line with an empty `id` is refused.
 pub fn parse_log(text: Str) -> List<Attempt> fails BadLine { reading.parse_log(text) }
 
 // Reads a JSON array of policies.

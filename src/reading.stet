@@ -22,13 +22,25 @@ pub fn parse_log(text: Str) -> List<Attempt> fails BadLine {
 
 // A lone `retry_after` is refused and not read, since its unit isn't known.
 fn parse_attempt(line: Str) -> Attempt fails json.Error {
-  attempt = json.decode_strict<Attempt>(line, ignores_unknown_names: true)
+  var attempt = json.decode_strict<Attempt>(line, ignores_unknown_names: true)
   if attempt.retry_after is none and has_misnamed_hint(line) {
     error = json.Error { path: "retry_after", reason: "isn't read, so use retry_after_ms" }
     fail error.with_logged_path("retry_after")
   }
 
   if attempt.parent is none { refuse_misnamed_parent(line) }
+  if attempt.id == "" {
+    error = json.Error {
+      path: "id",
+      reason: "can't be empty, since nothing could name it as a parent",
+    }
+
+    fail error.with_logged_path("id")
+  }
+
+  // Some tracers write an empty name for none.
+  if attempt.parent == "" { attempt.parent = none }
+  if attempt.server == "" { attempt.server = none }
   attempt
 }
 
