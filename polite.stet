@@ -144,7 +144,9 @@ pub fn audit(log: [Attempt], declared: [Policy], options: Options = Options {}) 
     flags_exactly(log, declared, options.tolerance, result.violations)
   }
 
-  claim if succeeds { are_accurate(log, declared, result.violations) }
+  claim if succeeds {
+    are_accurate(log, declared, options.tolerance, result.violations)
+  }
 
   // Rule 6. If nobody breaks a policy, no operation is tried more often than the worst case says.
   claim if succeeds and options.tolerance == 0s and keeps_policies(log, result.violations) {
@@ -161,18 +163,20 @@ pub fn audit(log: [Attempt], declared: [Policy], options: Options = Options {}) 
   // Rule 8. An attempt sent to a server that had asked its client to stay away is always flagged.
   claim if succeeds {
     every at, attempt in log {
-      every earlier, asker in log {
-        if offenses.was_sent_away(log, at, earlier)
-            and asker.retry_after is some(pause)
-            and attempt.start.micros() + options.tolerance.micros()
-              < asker.end.micros() + pause.micros() {
+      every earlier in 0..log.size {
+        if was_unwelcome(log, options.tolerance, at, earlier) {
           is_flagged(result.violations, attempt, :hint)
         }
       }
     }
   }
 
-  // So is every retry over budget.
+  // Only then is it blamed for a hint from other work.
+  claim if succeeds {
+    blames_only_unwelcome(log, options.tolerance, result.violations)
+  }
+
+  // Every retry over budget is flagged too.
   claim if succeeds {
     every at, attempt in log {
       if policy_of(declared, attempt)?.budget is some(budget)
@@ -291,7 +295,7 @@ fn check_calls(
 ) -> List<Finding> {
   proved require operations.is_grouped(log, grouped),
     operations.has_policies(log, declared, grouped)
-  proved require hints.are_strongest(log, received)
+  proved require hints.are_strongest(log, tolerance, received)
   claim every at in 0..log.size { is_paced(log, declared, tolerance, result, at) }
   claim are_fair(log, declared, tolerance, result)
 
@@ -365,12 +369,40 @@ spec fn flags_exactly(
   }
 }
 
-spec fn are_accurate(log: [Attempt], declared: [Policy], flagged: [Violation]) -> Bool {
+spec fn are_accurate(
+  log: [Attempt],
+  declared: [Policy],
+  tolerance: Span,
+  flagged: [Violation],
+) -> Bool {
   every violation in flagged {
     any at, attempt in log {
       is_about(violation, attempt)
         and policy_of(declared, attempt) is some(policy)
-        and is_accurate(log, policy, at, violation.problem)
+        and is_accurate(log, policy, tolerance, at, violation.problem)
+    }
+  }
+}
+
+// The hint went to the attempt's client from its server, had been known for at least the tolerance,
+// and had more than the tolerance to run.
+spec fn was_unwelcome(log: [Attempt], tolerance: Span, at: Int, earlier: Int) -> Bool {
+  offenses.was_sent_away(log, at, earlier)
+    and log[earlier].retry_after is some(pause)
+    and log[earlier].end.micros() + tolerance.micros() <= log[at].start.micros()
+    and log[at].start.micros() + tolerance.micros() < log[earlier].end.micros() + pause.micros()
+}
+
+spec fn blames_only_unwelcome(log: [Attempt], tolerance: Span, flagged: [Violation]) -> Bool {
+  every violation in flagged {
+    every at, attempt in log {
+      every earlier, asker in log {
+        if is_about(violation, attempt)
+            and violation.problem is :ignored_hint(id, _)
+            and id == asker.id {
+          terms.same_operation(log, at, earlier) or was_unwelcome(log, tolerance, at, earlier)
+        }
+      }
     }
   }
 }

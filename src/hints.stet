@@ -14,7 +14,7 @@ pub data Hints { binding: Size?, lengthening: Size? }
 // Finds the hints for each attempt in the log.
 pub fn find_all(log: [Attempt], grouped: [Operation], by_client: [Client]) -> List<Hints> {
   proved require is_grouped(log, grouped), clients.is_split(log, by_client)
-  claim are_strongest(log, result)
+  claim are_strongest(log, 0s, result)
 
   at_operation = hearing.by_operation(log, grouped)
   at_client = hearing.by_client(log, by_client)
@@ -33,10 +33,10 @@ pub fn find_all(log: [Attempt], grouped: [Operation], by_client: [Client]) -> Li
 }
 
 pub fn ignored(log: [Attempt], received: [Hints], tolerance: Span) -> List<Finding> {
-  proved require are_strongest(log, received)
+  proved require are_strongest(log, tolerance, received)
   claim every at in 0..log.size {
     every from in 0..log.size {
-      if binds(log, at, from)
+      if binds(log, tolerance, at, from)
           and pause_end(log[from]) - log[at].start.micros() > tolerance.micros() {
         is_found(result, at, :hint)
       }
@@ -61,9 +61,9 @@ pub fn ignored(log: [Attempt], received: [Hints], tolerance: Span) -> List<Findi
   findings
 }
 
-pub spec fn are_strongest(log: [Attempt], received: [Hints]) -> Bool {
+pub spec fn are_strongest(log: [Attempt], tolerance: Span, received: [Hints]) -> Bool {
   received.size == log.size and every at, hints in received {
-    hearing.is_strongest(log, hints.binding, from => binds(log, at, from))
+    hearing.is_strongest(log, hints.binding, from => binds(log, tolerance, at, from))
       and hearing.is_strongest(log, hints.lengthening, from => lengthens(log, at, from))
   }
 }

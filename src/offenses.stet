@@ -43,7 +43,8 @@ pub spec fn is_guilty(
         and log[at].end.micros() - log[first].start.micros() > deadline.micros() + slack
     }
     :hint => any earlier in 0..log.size {
-      binds(log, at, earlier) and pause_end(log[earlier]) - log[at].start.micros() > slack
+      binds(log, tolerance, at, earlier)
+        and pause_end(log[earlier]) - log[at].start.micros() > slack
     }
     :caller => any caller in 0..log.size {
       gave_up_above(log, at, caller) and log[at].end.micros() - log[caller].end.micros() > slack
@@ -56,11 +57,17 @@ pub spec fn is_guilty(
 
 pub spec fn is_fair(log: [Attempt], policy: Policy, tolerance: Duration, found: Finding) -> Bool {
   is_guilty(log, policy, tolerance, found.at, kind_of(found.problem))
-    and is_accurate(log, policy, found.at, found.problem)
+    and is_accurate(log, policy, tolerance, found.at, found.problem)
 }
 
 // Each number in the problem is right, and the other attempt that it names did what it says.
-pub spec fn is_accurate(log: [Attempt], policy: Policy, at: Int, problem: Problem) -> Bool {
+pub spec fn is_accurate(
+  log: [Attempt],
+  policy: Policy,
+  tolerance: Duration,
+  at: Int,
+  problem: Problem,
+) -> Bool {
   0 <= at < log.size and match problem {
     :too_many_attempts(number, limit) =>
       number == retry_of(log, at) + 1 and policy.max_attempts == limit
@@ -83,7 +90,7 @@ pub spec fn is_accurate(log: [Attempt], policy: Policy, at: Int, problem: Proble
         and overrun.micros() == log[at].end.micros() - log[first].start.micros() - deadline.micros()
     }
     :ignored_hint(id, early) => any earlier in 0..log.size {
-      id == log[earlier].id and ignores_hint(log, at, earlier, early, 0s)
+      id == log[earlier].id and ignores_hint(log, at, earlier, early, tolerance)
     }
     :outlived_caller(id, overrun) => any caller in 0..log.size {
       id == log[caller].id and outlives(log, at, caller, overrun, 0s)
@@ -208,8 +215,13 @@ pub spec fn was_sent_away(log: [Attempt], at: Int, earlier: Int) -> Bool {
     and log[at].server == log[earlier].server
 }
 
-pub spec fn binds(log: [Attempt], at: Int, earlier: Int) -> Bool {
-  was_sent_away(log, at, earlier)
+// The hint had been known for at least this long when `at` started.
+pub spec fn was_known_for(log: [Attempt], notice: Duration, at: Int, earlier: Int) -> Bool {
+  has_hint(log, at, earlier) and wait_between(log[earlier], log[at]) >= notice.micros()
+}
+
+pub spec fn binds(log: [Attempt], tolerance: Duration, at: Int, earlier: Int) -> Bool {
+  (was_sent_away(log, at, earlier) and was_known_for(log, tolerance, at, earlier))
     or (has_hint(log, at, earlier)
       and same_operation(log, at, earlier)
       and not (log[at].server is some(here)
@@ -219,7 +231,8 @@ pub spec fn binds(log: [Attempt], at: Int, earlier: Int) -> Bool {
 
 // The hint in `earlier` counts toward the attempt's longest wait.
 pub spec fn lengthens(log: [Attempt], at: Int, earlier: Int) -> Bool {
-  binds(log, at, earlier) or (has_hint(log, at, earlier) and same_operation(log, at, earlier))
+  was_sent_away(log, at, earlier)
+    or (has_hint(log, at, earlier) and same_operation(log, at, earlier))
 }
 
 pub spec fn pause_end(attempt: Attempt) -> Int {
@@ -233,11 +246,11 @@ pub spec fn ignores_hint(
   early: Duration,
   tolerance: Duration,
 ) -> Bool {
-  binds(log, at, earlier)
+  binds(log, tolerance, at, earlier)
     and early.micros() == pause_end(log[earlier]) - log[at].start.micros()
     and early > tolerance
     and every other in 0..log.size {
-      if binds(log, at, other) { pause_end(log[other]) <= pause_end(log[earlier]) }
+      if binds(log, tolerance, at, other) { pause_end(log[other]) <= pause_end(log[earlier]) }
     }
 }
 

@@ -17,7 +17,8 @@ pub fn check_call(
   tolerance: Span,
 ) -> List<Finding> {
   proved require is_whole_call(log, call), is_in_order(log, call)
-  proved require hinting.are_strongest(log, hints), waits.is_schedule_of(policy, schedule)
+  proved require hinting.are_strongest(log, tolerance, hints),
+    waits.is_schedule_of(policy, schedule)
   claim every at in call { has_pacing_found(log, policy, tolerance, result, at) }
   claim every found in result {
     call.has(found.at) and is_fair(log, policy, tolerance, found)

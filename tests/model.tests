@@ -252,7 +252,8 @@ fn model_problems(
     .filter(
       other => other.end <= this.start and this.server is not none and other.server == this.server
     )
-  binding = from_server + own.filter(
+  settled = from_server.filter(other => other.end + tolerance <= this.start)
+  binding = settled + own.filter(
     other => this.server is none or other.server is none or other.server == this.server
   )
   if binding.filter_map(hint_ends).max() is some(time) and time - this.start > tolerance {
@@ -260,7 +261,7 @@ fn model_problems(
     found.push(askers.map(other => Problem.ignored_hint(other.id, time - this.start)))
   }
 
-  quiet_until = (binding + own).filter_map(hint_ends).max()
+  quiet_until = (from_server + own).filter_map(hint_ends).max()
   call = before.filter(other => other.parent == this.parent).sorted_by(a => (a.start, a.end))
   for problem in pacing_problems(this, call, policy, quiet_until, tolerance) {
     found.push([problem])
