@@ -11,7 +11,7 @@
 5. A client that keeps to its policy and budget, its servers' hints and its caller's patience, and gives different work different names, is never accused.
 6. If nobody breaks a policy, no operation is tried more often than the worst case says.
 7. Clients are only said to retry in step if they really did retry together, more than once.
-8. An attempt sent to a server that had asked that client to stay away is always flagged, allowing for the tolerance, and so is every retry over budget.
+8. An attempt sent to a server that had asked that client to stay away is always flagged, allowing for the tolerance, and so is every retry over budget. A hint from other work gets an attempt flagged exactly when it went to that client from that server, had been known for at least the tolerance, and had more than the tolerance to run.
 9. Each attempt counts in exactly one verdict, and a client is called polite exactly when it has no violation.
 10. A hedge that's on time is never flagged for its wait or its delay.
 11. Adding `hedge_after` to a policy never gets an attempt flagged that had no violation without it.

@@ -277,7 +277,7 @@ fn find_problems(
   claim are_fair(log, declared, tolerance, result)
     and are_complete(log, declared, tolerance, result)
 
-  received = hints.find_all(log, grouped, by_client)
+  received = hints.find_all(log, grouped, by_client, tolerance)
   repeated = repeats.find(log, grouped, routes.group(log, links, ancestries, grouped))
   paced = check_calls(log, declared, grouped, received, tolerance)
   early = hints.ignored(log, received, tolerance)

@@ -1,8 +1,9 @@
 // Works out which hints an operation or a client had heard when each of its attempts started.
 import ./attempts { Attempt }
 import ./clients { Client }
-import ./offenses { has_hint, pause_end, was_sent_away }
+import ./offenses { pause_end, was_known_for, was_sent_away }
 import ./operations { Operation, is_grouped, is_in_order }
+import ./policies { Span }
 import ./terms { same_operation }
 
 part proofs/hearing
@@ -17,20 +18,20 @@ pub data Heard {
 pub fn by_operation(log: [Attempt], grouped: [Operation]) -> List<Heard> {
   proved require is_grouped(log, grouped)
   claim result.size == log.size and every at in 0..log.size {
-    has_heard(log, at, result[at], from => same_operation(log, at, from))
+    has_heard(log, 0s, at, result[at], from => same_operation(log, at, from))
   }
 
   var heard = List.filled(log.size, Heard {})
   for index, operation in grouped {
     invariant every i in 0..index {
       every at in grouped[i].attempts {
-        has_heard(log, at, heard[at], from => same_operation(log, at, from))
+        has_heard(log, 0s, at, heard[at], from => same_operation(log, at, from))
       }
     }
 
-    listen(log, operation.attempts, edit heard)
+    listen(log, operation.attempts, 0s, edit heard)
     prove every at in operation.attempts {
-      has_heard(log, at, heard[at], from => same_operation(log, at, from))
+      has_heard(log, 0s, at, heard[at], from => same_operation(log, at, from))
     } by {
       prove every from in 0..log.size {
         is_among(operation.attempts, from) == same_operation(log, at, from)
@@ -41,30 +42,40 @@ pub fn by_operation(log: [Attempt], grouped: [Operation]) -> List<Heard> {
   heard
 }
 
-pub fn by_client(log: [Attempt], everyone: [Client]) -> List<Heard> {
+// For each attempt, what its client had heard, and what it had known for at least the tolerance.
+pub data HeardByClient { arrived: List<Heard>, settled: List<Heard> }
+
+pub fn by_client(log: [Attempt], everyone: [Client], tolerance: Span) -> HeardByClient {
   proved require clients.is_split(log, everyone)
-  claim result.size == log.size and every at in 0..log.size {
-    is_strongest(log, result[at].same_server, from => was_sent_away(log, at, from))
+  claim result.arrived.size == log.size and result.settled.size == log.size
+  claim every at in 0..log.size {
+    has_heard_server(log, 0s, at, result.arrived[at])
+      and has_heard_server(log, tolerance, at, result.settled[at])
   }
 
-  var heard = List.filled(log.size, Heard {})
+  var arrived = List.filled(log.size, Heard {}), settled = List.filled(log.size, Heard {})
   for index, client in everyone {
     invariant every at in 0..log.size {
-      if log[at].server is none { heard[at].same_server is none }
+      if log[at].server is none {
+        arrived[at].same_server is none and settled[at].same_server is none
+      }
     }
 
     invariant every i in 0..index {
       every at in everyone[i].attempts {
-        is_strongest(log, heard[at].same_server, from => was_sent_away(log, at, from))
+        has_heard_server(log, 0s, at, arrived[at])
+          and has_heard_server(log, tolerance, at, settled[at])
       }
     }
 
     // Only a named server's hints reach a client's other work, so the rest needn't be sorted.
     named = client.attempts.filter(at => log[at].server is not none)
     order = clients.in_order(log, named)
-    listen(log, order, edit heard)
+    listen(log, order, 0s, edit arrived)
+    listen(log, order, tolerance, edit settled)
     prove every at in client.attempts {
-      is_strongest(log, heard[at].same_server, from => was_sent_away(log, at, from))
+      has_heard_server(log, 0s, at, arrived[at])
+        and has_heard_server(log, tolerance, at, settled[at])
     } by {
       prove every from in 0..log.size {
         is_among(order, from) == (terms.same_client(log, at, from) and log[from].server is not none)
@@ -72,17 +83,18 @@ pub fn by_client(log: [Attempt], everyone: [Client]) -> List<Heard> {
     }
   }
 
-  heard
+  HeardByClient { arrived, settled }
 }
 
-// Fills in what each of these attempts had heard from the others.
-fn listen(log: [Attempt], order: [Size], edit heard: [Heard]) {
+// Fills in what each of these attempts had heard from the others, at least `notice` before it
+// started.
+fn listen(log: [Attempt], order: [Size], notice: Span, edit heard: [Heard]) {
   proved require is_in_order(log, order),
     heard.size == log.size,
     every at in order { at < log.size }
   claim every at in 0..log.size {
     if order.has(at) {
-      has_heard(log, at, heard[at], from => is_among(order, from))
+      has_heard(log, notice, at, heard[at], from => is_among(order, from))
     } else {
       heard[at] == (old heard)[at]
     }
@@ -94,18 +106,18 @@ fn listen(log: [Attempt], order: [Size], edit heard: [Heard]) {
   for k, at in order {
     // The attempts so far have their final answers.
     invariant every j in 0..k {
-      has_heard(log, order[j], heard[order[j]], from => is_among(order, from))
+      has_heard(log, notice, order[j], heard[order[j]], from => is_among(order, from))
     }
 
     invariant is_tracked(log, order, k, on_the_way.items(), landed) and arrived.sums_up(log, landed)
     invariant is_heap(on_the_way.items(), (a, b) => log[a].end < log[b].end)
-    invariant every from in landed { k > 0 and log[from].end <= log[order[k - 1]].start }
+    invariant every from in landed { k > 0 and log[order[k - 1]].start - log[from].end >= notice }
 
-    while on_the_way.peek() is some(from) and log[from].end <= log[at].start {
+    while on_the_way.peek() is some(from) and log[at].start - log[from].end >= notice {
       decreases on_the_way.size
       invariant is_tracked(log, order, k, on_the_way.items(), landed)
         and arrived.sums_up(log, landed)
-      invariant every other in landed { log[other].end <= log[at].start }
+      invariant every other in landed { log[at].start - log[other].end >= notice }
 
       arrived.add(log, from, proof_only(landed))
       spec landed = landed + [from]
@@ -114,16 +126,16 @@ fn listen(log: [Attempt], order: [Size], edit heard: [Heard]) {
 
     proof first_ends_first(log, on_the_way.items())
 
-    // The rest haven't arrived.
-    prove every from in on_the_way.items() { log[from].end > log[at].start }
+    // The rest haven't arrived in time.
+    prove every from in on_the_way.items() { log[at].start - log[from].end < notice }
     prove every from in 0..log.size {
-      is_among(landed, from) == (is_among(order, from) and has_hint(log, at, from))
+      is_among(landed, from) == (is_among(order, from) and was_known_for(log, notice, at, from))
     } by {
       operations.earlier_is_before(log, order, k, from)
     }
 
     heard[at] = arrived.heard_by(log[at])
-    prove has_heard(log, at, heard[at], from => is_among(order, from))
+    prove has_heard(log, notice, at, heard[at], from => is_among(order, from))
     if log[at].retry_after is not none { on_the_way.push(at, (a, b) => log[a].end < log[b].end) }
   }
 }
@@ -177,15 +189,31 @@ pub spec fn is_strongest(log: [Attempt], found: Size?, counts: fn(Int) -> Bool) 
 }
 
 // This is right for the hints that the attempt had heard from its peers.
-pub spec fn has_heard(log: [Attempt], at: Int, heard: Heard, is_peer: fn(Int) -> Bool) -> Bool {
-  is_strongest(log, heard.any_server, from => is_peer(from) and has_hint(log, at, from))
+pub spec fn has_heard(
+  log: [Attempt],
+  notice: Span,
+  at: Int,
+  heard: Heard,
+  is_peer: fn(Int) -> Bool,
+) -> Bool {
+  is_strongest(
+    log,
+    heard.any_server,
+    from => is_peer(from) and was_known_for(log, notice, at, from),
+  )
     and is_strongest(log, heard.no_server, from => {
-      is_peer(from) and has_hint(log, at, from) and log[from].server is none
+      is_peer(from) and was_known_for(log, notice, at, from) and log[from].server is none
     })
     and is_strongest(log, heard.same_server, from => {
       is_peer(from)
-        and has_hint(log, at, from)
+        and was_known_for(log, notice, at, from)
         and log[at].server is not none
         and log[from].server == log[at].server
     })
+}
+
+pub spec fn has_heard_server(log: [Attempt], notice: Span, at: Int, heard: Heard) -> Bool {
+  is_strongest(log, heard.same_server, from => {
+    was_sent_away(log, at, from) and was_known_for(log, notice, at, from)
+  })
 }

@@ -12,22 +12,27 @@ import ./violations { Finding, is_found }
 pub data Hints { binding: Size?, lengthening: Size? }
 
 // Finds the hints for each attempt in the log.
-pub fn find_all(log: [Attempt], grouped: [Operation], by_client: [Client]) -> List<Hints> {
+pub fn find_all(
+  log: [Attempt],
+  grouped: [Operation],
+  by_client: [Client],
+  tolerance: Span,
+) -> List<Hints> {
   proved require is_grouped(log, grouped), clients.is_split(log, by_client)
-  claim are_strongest(log, 0s, result)
+  claim are_strongest(log, tolerance, result)
 
   at_operation = hearing.by_operation(log, grouped)
-  at_client = hearing.by_client(log, by_client)
+  at_client = hearing.by_client(log, by_client, tolerance)
   List.filled_by(log.size, at => {
     own = at_operation[at]
     if log[at].server is none {
       return Hints { binding: own.any_server, lengthening: own.any_server }
     }
 
-    other_work = at_client[at].same_server
+    own_binding = stronger(log, own.same_server, own.no_server)
     Hints {
-      binding: stronger(log, stronger(log, own.same_server, own.no_server), other_work),
-      lengthening: stronger(log, own.any_server, other_work),
+      binding: stronger(log, own_binding, at_client.settled[at].same_server),
+      lengthening: stronger(log, own.any_server, at_client.arrived[at].same_server),
     }
   })
 }

@@ -1,5 +1,5 @@
 // Audits large logs, in the shapes that would show up work that's quadratic or recursive.
-import polite { Attempt, Budget, Policy, Report }
+import polite { Attempt, Budget, Options, Policy, Report, Span }
 import random
 
 const size = 390_000
@@ -60,9 +60,9 @@ fn flood(calls: Size) -> List<Attempt> {
   log
 }
 
-fn timed(name: Str, log: [Attempt], declared: [Policy] = policies) -> Report {
+fn timed(name: Str, log: [Attempt], declared: [Policy] = policies, tolerance: Span = 0s) -> Report {
   start = Clock.monotonic()
-  report = polite.audit(log, declared)
+  report = polite.audit(log, declared, Options { tolerance })
   Console.print("{name}: {log.size} attempts in {Clock.monotonic() - start}")
   report
 }
@@ -165,4 +165,9 @@ fn main() {
   confirm(flooded.violations.count(found => found.problem is :ignored_hint(_, _)) == 999_999)
   confirm(flooded.violations.count(found => found.problem is :over_budget(_, _)) == 500_000)
   confirm(flooded.clients.size == 1 and flooded.clients[0].flagged == 999_999)
+
+  // Every retry ignores its own call's hint. A first attempt is excused until 500 s after the first
+  // hint arrived.
+  excused = timed("many hints inside the tolerance", flood(500_000), tolerance: 500s)
+  confirm(excused.violations.size == 500_000 + 249_999)
 }
