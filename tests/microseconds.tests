@@ -1,5 +1,6 @@
 // Policies whose JSON has a fraction of a millisecond.
-import polite { Attempt, parse_log, parse_policies }
+import json
+import polite { Attempt, Budget, Policy, parse_log, parse_policies }
 import ./helpers { at_ms, logged, problems, tried }
 
 fn policy(settings: Str) -> Text { `[{"layer": "app", "max_attempts": 3, ` + settings + "}]" }
@@ -34,4 +35,73 @@ test "a retry that waits just what was written is accepted" {
 
 test "a log's hint may still have a fraction of a microsecond" {
   expect parse_log(logged(tried("a", 0, 10), [`"retry_after_ms": 7.8125`]))[0].retry_after == 7812us
+}
+
+const length_paths: List<Text> = [
+  "first_wait_ms",
+  "max_wait_ms",
+  "jitter.added",
+  "deadline_ms",
+  "budget.window_ms",
+  "hedge_after_ms",
+]
+
+// It has every setting, and the lengths of time are in the order of their paths.
+fn with_lengths(lengths: [Duration]) -> Policy {
+  Policy {
+    layer: "app",
+    max_attempts: Int.max_value(),
+    first_wait: lengths[0],
+    growth: 1.25,
+    max_wait: lengths[1],
+    jitter: :added(lengths[2]),
+    deadline: lengths[3],
+    budget: Budget { percent: 20, min_retries: 1, window: lengths[4] },
+    hedge_after: lengths[5],
+  }
+}
+
+// Two policies, of which the second has this length of time at `path`.
+fn policies_with(path: Str, length: Duration) -> List<Policy> {
+  lengths = length_paths.map(other => if other == path { length } else { 1s })
+  [with_lengths(lengths.map(_ => 1s)), with_lengths(lengths)]
+}
+
+fn json_with(path: Str, ms: Str) -> Text {
+  json.encode(policies_with(path, 4242ms)).replace("4242", ms)
+}
+
+test "every length of time may have three decimal places, and no more" {
+  path = each(length_paths)
+  expect parse_policies(json_with(path, "1000.001")) == policies_with(path, 1_000_001us)
+  ms = each("1000.0005", "0.0005", "-0.0005", "1e-400", "1152921504606846.9755")
+  expect refusal(json_with(path, ms)) == "\"[1].{path}\": {reason}"
+}
+
+test "a length of time that's wrong in another way is refused for that" {
+  message = refusal(json_with(each(length_paths), each("-1", "2e15", "1e30", "1e400", `"1.0005"`)))
+  expect message.starts_with(`"[1].`) and not message.contains(reason)
+}
+
+type Micros = Int where 1 <= it <= 1 << 60
+type Zeros = Int where 0 <= it <= 30
+
+test "a length of time is read just as it's written, or else refused" (
+  micros: Micros,
+  zeros: Zeros,
+) {
+  path = each(length_paths)
+  last_digit = each(0, 1, 9)
+  rest = "0".repeat(zeros) + "{last_digit}"
+  ms = each(
+    "{micros / 1000}.{(micros % 1000).zero_pad(3)}{rest}",
+    "{micros}.{rest}e-3",
+    "0.{micros}{rest}E{"{micros}".size - 3}",
+  )
+
+  if last_digit == 0 {
+    expect parse_policies(json_with(path, ms)) == policies_with(path, micros * 1us)
+  } else {
+    expect refusal(json_with(path, ms)) == "\"[1].{path}\": {reason}"
+  }
 }
