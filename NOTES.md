@@ -4,7 +4,7 @@
 - Should passed-on attempts match if they were passed on different numbers of times? They don't, since their parents aren't the same work. So if two proxies in a row log a failure above a charge that succeeded, and a fallback passes the charge on just once, the double charge isn't flagged.
 
 ## Rules that must always hold
-1. A wait inside my policy's random range is never called too short or too long.
+1. If my policy is accepted, a wait inside the random range that I wrote is never called too short or too long.
 2. Retrying after a permanent error is always flagged, whatever the policy or the tolerance.
 3. Repeating unsafe work that may have been done is always flagged, by any route within a request, whatever the policy or the tolerance. So if two passed-on attempts may both have done the same unsafe work, at least one is flagged.
 4. Each attempt belongs to exactly one original request, or is listed as an orphan.
@@ -46,5 +46,7 @@
 - Each retry is in just one wave, and the closest retries are joined first. So an unrelated retry just outside a herd can split its wave, and hide a small herd.
 - If a call changes hands, each client's own retries of it are followed separately in finding groups.
 - A herd that's spread over more than the window, or that loses members between waves, is reported as several groups, which may overlap. If its members drift apart by more than the window, as when replies take varying times, it may not be reported at all.
+- A fraction of a microsecond in a log's hint is dropped.
+- Only `parse_log` and `parse_policies` apply the rules on misnamed fields, empty names and whole microseconds. Calling `json.decode` on these types doesn't.
 - An attempt's JSON may have unknown fields, and a policy's may not. A policy with no `max_attempts` has no limit.
 - Only at the top level of a line does a `retry_after`, or a parent under another name, get it refused, whatever its type. If the name is repeated, one value that would be lost is enough.

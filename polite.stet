@@ -353,7 +353,7 @@ pub fn worst_case(chain: [Policy]) -> Bound {
 // An empty `parent` or `server` means none, and a line with an empty `id` is refused.
 pub fn parse_log(text: Str) -> List<Attempt> fails BadLine { reading.parse_log(text) }
 
-// Reads a JSON array of policies.
+// Reads a JSON array of policies. Each length of time has to be a whole number of microseconds.
 pub fn parse_policies(text: Str) -> List<Policy> fails json.Error { reading.parse_policies(text) }
 
 spec fn flags_exactly(

@@ -44,7 +44,7 @@ fn parse_attempt(line: Str) -> Attempt fails json.Error {
   attempt
 }
 
-// Unknown fields may be repeated or deeply nested, so those mustn't fail a line's second parse.
+// Only decoding decides whether a field may be repeated or deeply nested, as an unknown one may.
 const any_fields = json.Options { allow_duplicates: true, keep_deeper_raw: true }
 
 fn has_misnamed_hint(line: Str) -> Bool fails json.Error {
@@ -75,5 +75,36 @@ fn refuse_misnamed_parent(line: Str) fails json.Error {
 
 // An unknown field is refused, since a misspelled limit would otherwise never be checked.
 pub fn parse_policies(text: Str) -> List<Policy> fails json.Error {
+  // This comes first, or a tiny window would be rounded, and then refused for being zero.
+  parsed = json.parse_with(text, any_fields)
+  if parsed.root().value() is :list(declared) {
+    for policy in declared {
+      refuse_inexact_lengths(policy)
+      refuse_inexact_lengths(policy.at("jitter"))
+      refuse_inexact_lengths(policy.at("budget"))
+    }
+  }
+
   json.decode_strict<List<Policy>>(text)
+}
+
+// Decoding would drop a fraction of a microsecond. Any other fault is left for it to report.
+fn refuse_inexact_lengths(settings: json.Node) fails json.Error {
+  :object(fields) = settings.value() else return
+  for field in fields {
+    is_length = field.name.ends_with("_ms") or field.name == "added"
+    if is_length and has_partial_microsecond(field.value) {
+      fail settings.at(field.name).error(
+        "must be a whole number of microseconds, since rounding could get a fair client flagged"
+      )
+    }
+  }
+}
+
+fn has_partial_microsecond(length: json.Node) -> Bool {
+  ms = length.as_float() else return false
+  if ms.abs() > 9e15 { return false }  // No Duration is this long, and it may not fit an Int.
+
+  _ = length.decimal(Int.min_value(), Int.max_value(), places: 3) catch _ { return true }
+  false
 }

@@ -83,6 +83,11 @@ test "a length of time that's wrong in another way is refused for that" {
   expect message.starts_with(`"[1].`) and not message.contains(reason)
 }
 
+test "a length of time that's given twice is refused for that" {
+  expect refusal(policy(`"first_wait_ms": 1, "first_wait_ms": 2`))
+    == `"[0].first_wait_ms": appears twice`
+}
+
 type Micros = Int where 1 <= it <= 1 << 60
 type Zeros = Int where 0 <= it <= 30
 
