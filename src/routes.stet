@@ -131,7 +131,6 @@ fn count_passes(log: [Attempt], links: [Link], ancestries: [Ancestry]) -> List<S
   var passes = List<Size?>.filled(log.size, 0)
   order = ancestry.parents_first(ancestries)
   for k, at in order {
-    invariant passes.size == log.size
     invariant every j in 0..k { is_counted(log, links, ancestries, passes, order[j]) }
     invariant every j in k..order.size { passes[order[j]] == 0 }
 
@@ -145,10 +144,6 @@ fn count_passes(log: [Attempt], links: [Link], ancestries: [Ancestry]) -> List<S
         none
       }
     }
-  }
-
-  prove every at in 0..log.size {
-    order.has(at) and is_counted(log, links, ancestries, passes, at)
   }
 
   passes

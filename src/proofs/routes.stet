@@ -224,7 +224,6 @@ proof fn works_match(
     == (same_request(log, a, b) and same_within(log, passes, leaders, a, b))
 
   routes_match(log, links, found, a, b, log.size)
-  ancestry.requests_match(log, links, found, a, b)
   if found[a] is :ends(_, _) and found[b] is :ends(_, _) {
     counts_match(log, links, found, passes, a, b, log.size)
     stays_alike(log, links, found, a, b, log.size, log.size)
@@ -283,7 +282,6 @@ pub proof fn passing_on_keeps_work(log: [Attempt], links: [Link], found: [Ancest
       }
     }
   } by {
-    ancestry.requests_match(log, links, found, a, b)
     if found[a] is :ends(_, _) and links[a] is :parent(above_a) and links[b] is :parent(above_b) {
       stays_alike(log, links, found, above_a, above_b, log.size, log.size - 1)
     }
