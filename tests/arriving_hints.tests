@@ -1,25 +1,24 @@
 // Attempts that start just as a hint arrives.
-import polite { Attempt, Policy, Problem, Span }
+import polite { Attempt, Policy }
 import ./helpers { asking, problems, sent, three_tries }
-
-fn found(log: [Attempt], tolerance: Span = 5ms) -> List<(Text, Problem)> {
-  problems(log, three_tries, tolerance)
-}
 
 const a = asking(30s, sent("a", "get", 0, 10))
 
 test "a hint doesn't bind other work that starts less than the tolerance after it arrived" {
-  expect found([a, sent("b", "other", each(10, 14), 20)]) == []
+  expect problems([a, sent("b", "other", each(10, 14), 20)], three_tries, 5ms) == []
 }
 
 test "it binds other work from then on" {
-  expect found([a, sent("b", "other", 15, 20)]) == [("b", :ignored_hint("a", 29_995ms))]
-  expect found([a, sent("b", "other", 10, 20)], 0s) == [("b", :ignored_hint("a", 30s))]
+  expect problems([a, sent("b", "other", 15, 20)], three_tries, 5ms)
+    == [("b", :ignored_hint("a", 29_995ms))]
+  expect problems([a, sent("b", "other", 10, 20)], three_tries, 0s)
+    == [("b", :ignored_hint("a", 30s))]
 }
 
 test "an attempt that's excused one hint is still held to the others" {
   z = asking(1s, sent("z", "third", 0, 2))
-  expect found([a, z, sent("b", "other", 12, 20)]) == [("b", :ignored_hint("z", 990ms))]
+  expect problems([a, z, sent("b", "other", 12, 20)], three_tries, 5ms)
+    == [("b", :ignored_hint("z", 990ms))]
 }
 
 test "a hint binds its own operation from the instant that it arrives" {
@@ -30,7 +29,11 @@ test "a hint binds its own operation from the instant that it arrives" {
 
 test "an excused hint still lengthens the longest wait" {
   slow = asking(30s, sent("a", "get", 0, 500))
-  expect found([slow, sent("b1", "other", 0, 10), sent("b2", "other", 502, 510)]) == []
+  expect problems(
+    [slow, sent("b1", "other", 0, 10), sent("b2", "other", 502, 510)],
+    three_tries,
+    5ms,
+  ) == []
 }
 
 test "a busy client that stops within the tolerance of each hint isn't accused" {
@@ -44,6 +47,6 @@ test "a busy client that stops within the tolerance of each hint isn't accused" 
     }
   }
 
-  expect found(log) == []
-  expect found(log, 0s).size == 300
+  expect problems(log, three_tries, 5ms) == []
+  expect problems(log, three_tries, 0s).size == 300
 }

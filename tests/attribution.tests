@@ -60,15 +60,16 @@ test "an empty log has nothing to report" {
   expect report.requests.is_empty() and report.orphans.is_empty()
 }
 
-fn refusal(log: [Attempt], layers: [Str]) -> Text {
+fn audit_refusal(log: [Attempt], layers: [Str]) -> Text {
   _ = audit(log, layers.map(lenient)) catch e { return "{e}" }
   "accepted"
 }
 
 test "input that would need a guess is refused" {
-  expect refusal([tried("a", 0, 1), tried("a", 2, 3)], ["app"]) == "two attempts have the id a"
-  expect refusal([tried("a", 1, 0)], ["app"]) == "attempt a ends before it starts"
-  expect refusal([tried("a", 0, 1)], ["api"]) == "layer app has no policy"
-  expect refusal([], ["app", "app"]) == "layer app has two policies"
-  expect refusal([tried("a", 0, 0)], ["app"]) == "accepted"
+  expect audit_refusal([tried("a", 0, 1), tried("a", 2, 3)], ["app"])
+    == "two attempts have the id a"
+  expect audit_refusal([tried("a", 1, 0)], ["app"]) == "attempt a ends before it starts"
+  expect audit_refusal([tried("a", 0, 1)], ["api"]) == "layer app has no policy"
+  expect audit_refusal([], ["app", "app"]) == "layer app has two policies"
+  expect audit_refusal([tried("a", 0, 0)], ["app"]) == "accepted"
 }

@@ -1,6 +1,6 @@
 // Logs that write an empty name for none.
 import polite { Attempt, audit, parse_log }
-import ./helpers { asking, by, logged, problems, refusal, three_tries, to, tried }
+import ./helpers { asking, by, logged, problems, log_refusal, three_tries, to, tried }
 
 test "requests with an empty parent are original ones" {
   bought = [tried("a", 0, 10, :success), by("bob", tried("b", 20, 30, :success))]
@@ -16,7 +16,7 @@ test "an empty parent is taken at its word, even beside one under another name" 
 }
 
 test "a line with an empty id is refused" {
-  expect refusal(logged(tried("a", 0, 10)) + logged(tried("", 110, 120)))
+  expect log_refusal(logged(tried("a", 0, 10)) + logged(tried("", 110, 120)))
     == `line 2: "id": can't be empty, since nothing could name it as a parent`
 }
 
@@ -44,7 +44,7 @@ test "each name is read as it's written, except an empty id, parent or server" (
   (id, parent, server, other) = (each(names), each(names), each(names), each(names))
   written = Attempt { ..a, id, parent, server, layer: other, client: other, operation: other }
   if id == "" {
-    expect refusal(logged(written)).starts_with(`line 1: "id": `)
+    expect log_refusal(logged(written)).starts_with(`line 1: "id": `)
     return
   }
 

@@ -1,6 +1,6 @@
 // Unsafe work that one request reaches by more than one route.
 import polite { Attempt, Outcome, Policy, Problem, audit }
-import ./helpers { at_ms, problems, tried, under }
+import ./helpers { at_ms, charge, problems, tried, under }
 
 fn usual(layer: Str) -> Policy {
   Policy { layer, max_attempts: 3, first_wait: 100ms, jitter: :full }
@@ -12,20 +12,12 @@ fn paying(id: Str, parent: Str, layer: Str, start: Int, end: Int, outcome: Outco
   Attempt { ..under(parent, layer, tried(id, start, end, outcome)), operation: "pay" }
 }
 
-fn charge(id: Str, parent: Str, start: Int, end: Int, outcome: Outcome) -> Attempt {
-  Attempt {
-    ..under(parent, "card", tried(id, start, end, outcome)),
-    operation: "charge 17",
-    is_safe_to_repeat: false,
-  }
-}
-
 // The primary provider times out, and the fallback charges the card again.
 const r = Attempt { ..tried("r", 0, 1000, :success), operation: "buy 17" }
 const p = paying("p", "r", "primary", 10, 300, :unknown)
-const c1 = charge("c1", "p", 20, 290, :unknown)
+const c1 = under("p", "card", charge("c1", 20, 290, :unknown))
 const f = paying("f", "r", "fallback", 310, 600, :success)
-const c2 = charge("c2", "f", 320, 590, :success)
+const c2 = under("f", "card", charge("c2", 320, 590, :success))
 
 const charged_twice: List<(Text, Problem)> = [("c2", :unsafe_repeat("c1"))]
 
@@ -61,7 +53,7 @@ test "it's flagged if a retry of the request takes the fallback" {
 }
 
 test "a repeat by both routes is flagged once" {
-  expect problems([r, p, c1, f, c2, charge("c3", "f", 595, 600, :success)], policies)
+  expect problems([r, p, c1, f, c2, under("f", "card", charge("c3", 595, 600, :success))], policies)
     == [("c2", :unsafe_repeat("c1")), ("c3", :unsafe_repeat("c1"))]
 }
 
@@ -108,11 +100,11 @@ test "work that's passed on is matched by its own route and by others" {
     r,
     p,
     c1,
-    charge("d1", "c1", 30, 100, :unknown),
-    charge("d2", "c1", 110, 200, :unknown),
+    under("c1", "card", charge("d1", 30, 100, :unknown)),
+    under("c1", "card", charge("d2", 110, 200, :unknown)),
     f,
     c2,
-    charge("d3", "c2", 330, 580, :success),
+    under("c2", "card", charge("d3", 330, 580, :success)),
   ]
 
   expect problems(log, policies)
@@ -136,7 +128,7 @@ fn checkout(request: Str, order: Str, providers: [Provider]) -> List<Attempt> {
     }
 
     for id in ["{name} charge", "{name} passed"][..if provider.passes_on { 2 } else { 1 }] {
-      made = charge(id, log[log.size - 1].id, start, start + 50, provider.outcome)
+      made = under(log[log.size - 1].id, "card", charge(id, start, start + 50, provider.outcome))
       log.push(Attempt { ..made, operation: "charge {order}" })
     }
   }

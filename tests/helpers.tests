@@ -1,5 +1,5 @@
 import json
-import polite { Attempt, Options, Outcome, Policy, Problem, Span, audit, parse_log }
+import polite { Attempt, AttemptLimit, Options, Outcome, Policy, Problem, Span, audit, parse_log }
 
 pub fn at_ms(ms: Int) -> Moment { Moment.epoch() + ms * 1ms }
 
@@ -17,9 +17,15 @@ pub fn tried(id: Str, start: Int, end: Int, outcome: Outcome = :transient) -> At
   }
 }
 
-// The same for a named operation, sent to server s1. It takes no time, unless it's given an end.
+// Like `tried`, for a named operation, sent to server s1. It takes no time, unless it's given an
+// end.
 pub fn sent(id: Str, operation: Str, start: Int, end: Int? = none) -> Attempt {
   Attempt { ..tried(id, start, end else start), operation, server: "s1" }
+}
+
+// Like `tried`, for a charge, which isn't safe to repeat.
+pub fn charge(id: Str, start: Int, end: Int, outcome: Outcome = :transient) -> Attempt {
+  Attempt { ..tried(id, start, end, outcome), operation: "charge", is_safe_to_repeat: false }
 }
 
 pub fn by(client: Str, attempt: Attempt) -> Attempt { Attempt { ..attempt, client } }
@@ -36,6 +42,11 @@ pub fn under(parent: Str, layer: Str, attempt: Attempt) -> Attempt {
 // Allows any number of attempts, with any waits of up to an hour.
 pub fn lenient(layer: Str) -> Policy {
   Policy { layer, max_attempts: none, first_wait: 1h, growth: 1.0, jitter: :full }
+}
+
+// Allows any waits, as `lenient` does, but only this many attempts.
+pub fn limited(layer: Str, max_attempts: AttemptLimit?) -> Policy {
+  Policy { ..lenient(layer), max_attempts }
 }
 
 pub const lenient_layers = [lenient("app"), lenient("api"), lenient("db")]
@@ -60,7 +71,7 @@ pub fn logged(attempt: Attempt, fields: [Text] = []) -> Text {
   json.encode(attempt).trim_suffix("}") + fields.map(field => ",{field}").join("") + "}\n"
 }
 
-pub fn refusal(log: Str) -> Text {
+pub fn log_refusal(log: Str) -> Text {
   _ = parse_log(log) catch e { return "{e}" }
   "accepted"
 }

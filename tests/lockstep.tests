@@ -106,32 +106,31 @@ test "a small herd is found inside that crowd" {
   expect found.all(herd => herd.clients.size <= 30 and names.all(name => herd.clients.has(name)))
 }
 
-test "a few who leave a crowd together have to stay together twice more" {
-  others = List.filled_by(7, n => calling("other{n}", [0, 100, 400 + 50 * n]))
-  early = List.filled_by(7, n => calling("early{n}", [0, 200, 800 + 50 * n]))
-  late = List.filled_by(7, n => calling("late{n}", [0, 300, 1200 + 50 * n]))
-  lucky = ["a", "b", "c"].map(client => calling(client, [0, 100, 200, 300]))
-  expect groups(others + early + lucky) == []
-  steady = ["a", "b", "c"].map(client => calling(client, [0, 100, 200, 300, 2000]))
-  expect groups(others + early + late + steady) == [group(["a", "b", "c"], [100, 200, 300, 2000])]
+// Clients that retry together at `wave`, and then one by one, starting at `apart`.
+fn scattering(count: Size, wave: Int, apart: Int) -> List<List<Attempt>> {
+  List.filled_by(count, n => calling("left{wave}-{n}", [0, wave, apart + 50 * n]))
 }
 
-// They retry with everyone else at `wave`, and then each goes its own way.
-fn scattering(count: Size, wave: Int) -> List<List<Attempt>> {
-  List.filled_by(count, n => calling("left{wave}-{n}", [0, wave, 10 * wave + 50 * n]))
+test "a few who leave a crowd together have to stay together twice more" {
+  crowds = scattering(7, 100, 400) + scattering(7, 200, 800)
+  late = scattering(7, 300, 1200)
+  lucky = ["a", "b", "c"].map(client => calling(client, [0, 100, 200, 300]))
+  expect groups(crowds + lucky) == []
+  steady = ["a", "b", "c"].map(client => calling(client, [0, 100, 200, 300, 2000]))
+  expect groups(crowds + late + steady) == [group(["a", "b", "c"], [100, 200, 300, 2000])]
 }
 
 test "a small group is at least half of those who went on, however many stopped" {
   herd = ["a", "b", "c"].map(client => calling(client, [0, 100, 300]))
   stopped = List.filled_by(7, n => calling("stopped{n}", [0, 100]))
-  expect groups(herd + stopped + scattering(3, 100)) == [group(["a", "b", "c"], [100, 300])]
-  expect groups(herd + stopped + scattering(4, 100)) == []
+  expect groups(herd + stopped + scattering(3, 100, 1000)) == [group(["a", "b", "c"], [100, 300])]
+  expect groups(herd + stopped + scattering(4, 100, 1000)) == []
 }
 
 test "twice the usual number who leave a crowd only have to stay together once more" {
   names = ["a", "b", "c", "d", "e", "f"]
   herd = names.map(client => calling(client, [0, 100, 200, 300]))
-  crowds = scattering(7, 100) + scattering(7, 200)
+  crowds = scattering(7, 100, 1000) + scattering(7, 200, 2000)
   expect groups(crowds + herd) == [group(names, [100, 200, 300])]
   expect groups(crowds + herd[..5]) == []
 }
@@ -158,16 +157,11 @@ test "three herds that share their first wave are three groups" {
     == herds.map(((names, last)) => group(names, [100, last]))[..]
 }
 
-// They retry together at `wave`, and then one by one from 300 ms on.
-fn others(count: Size, wave: Int) -> List<List<Attempt>> {
-  List.filled_by(count, n => calling("other{n}", [0, wave, 300 + 50 * n]))
-}
-
 test "a group of 20 clients only needs a quarter of those who went on" {
   herd = herd_of(named("herd", 20), [0, 100, 200])
-  expect groups(herd + others(60, 100)) == [group(named("herd", 20), [100, 200])]
-  expect groups(herd + others(61, 100)) == []
-  expect groups(herd[..19] + others(20, 100)) == []
+  expect groups(herd + scattering(60, 100, 300)) == [group(named("herd", 20), [100, 200])]
+  expect groups(herd + scattering(61, 100, 300)) == []
+  expect groups(herd[..19] + scattering(20, 100, 300)) == []
 }
 
 fn busy_client(starts: [Int]) -> List<List<Attempt>> {
@@ -176,8 +170,8 @@ fn busy_client(starts: [Int]) -> List<List<Attempt>> {
 
 test "a group needs its share of the clients, however many calls one of them has" {
   few = busy_client([0, 50, 150]) + herd_of(["x", "y"], [0, 50, 150])
-  expect groups(few + others(4, 50)) == []
-  expect groups(few + others(3, 50)) == [group(["busy", "x", "y"], [50, 150])]
+  expect groups(few + scattering(4, 50, 300)) == []
+  expect groups(few + scattering(3, 50, 300)) == [group(["busy", "x", "y"], [50, 150])]
 }
 
 test "it needs its share of the calls too" {

@@ -5,7 +5,7 @@ import ./helpers { at_ms, logged, problems, tried }
 
 fn policy(settings: Str) -> Text { `[{"layer": "app", "max_attempts": 3, ` + settings + "}]" }
 
-fn refusal(text: Str) -> Text {
+fn policy_refusal(text: Str) -> Text {
   _ = parse_policies(text) catch e { return "{e}" }
   "accepted"
 }
@@ -15,7 +15,7 @@ const reason =
 
 test "a first wait with a fraction of a microsecond is refused" {
   text = policy(`"jitter": "full", "first_wait_ms": ` + each("7.8125", "2009.9999999999998"))
-  expect refusal(text) == `"[0].first_wait_ms": ` + reason
+  expect policy_refusal(text) == `"[0].first_wait_ms": ` + reason
 }
 
 fn read_first_wait(ms: Str) -> Duration {
@@ -75,16 +75,17 @@ test "every length of time may have three decimal places, and no more" {
   path = each(length_paths)
   expect parse_policies(json_with(path, "1000.001")) == policies_with(path, 1_000_001us)
   ms = each("1000.0005", "0.0005", "-0.0005", "1e-400", "1152921504606846.9755")
-  expect refusal(json_with(path, ms)) == "\"[1].{path}\": {reason}"
+  expect policy_refusal(json_with(path, ms)) == "\"[1].{path}\": {reason}"
 }
 
 test "a length of time that's wrong in another way is refused for that" {
-  message = refusal(json_with(each(length_paths), each("-1", "2e15", "1e30", "1e400", `"1.0005"`)))
+  message =
+    policy_refusal(json_with(each(length_paths), each("-1", "2e15", "1e30", "1e400", `"1.0005"`)))
   expect message.starts_with(`"[1].`) and not message.contains(reason)
 }
 
 test "a length of time that's given twice is refused for that" {
-  expect refusal(policy(`"first_wait_ms": 1, "first_wait_ms": 2`))
+  expect policy_refusal(policy(`"first_wait_ms": 1, "first_wait_ms": 2`))
     == `"[0].first_wait_ms": appears twice`
 }
 
@@ -107,6 +108,6 @@ test "a length of time is read just as it's written, or else refused" (
   if last_digit == 0 {
     expect parse_policies(json_with(path, ms)) == policies_with(path, micros * 1us)
   } else {
-    expect refusal(json_with(path, ms)) == "\"[1].{path}\": {reason}"
+    expect policy_refusal(json_with(path, ms)) == "\"[1].{path}\": {reason}"
   }
 }

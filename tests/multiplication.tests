@@ -1,9 +1,5 @@
-import polite { Attempt, LayerLoad, Policy, audit }
-import ./helpers { lenient, tried, under }
-
-fn limited(layer: Str, attempts: Int) -> Policy {
-  Policy { ..lenient(layer), max_attempts: attempts }
-}
+import polite { Attempt, LayerLoad, audit }
+import ./helpers { lenient, limited, tried, under }
 
 const three_layers = [limited("app", 3), limited("api", 3), limited("db", 3)]
 

@@ -1,37 +1,30 @@
 // Logs that give a parent under another name.
 import polite { Attempt, parse_log }
-import ./helpers { logged, payment_layers, problems, refusal, tried }
+import ./helpers { by, charge, logged, payment_layers, problems, log_refusal, tried }
 
 const other_names: List<Text> = ["parent_id", "parentId", "parent_span_id", "parentSpanId"]
 
-fn charge(id: Str, client: Str, start: Int, end: Int) -> Attempt {
-  Attempt {
-    ..tried(id, start, end, :success),
-    layer: "pay",
-    client,
-    operation: "charge",
-    is_safe_to_repeat: false,
-  }
-}
-
 fn double_charge(parent_field: Str) -> Text {
+  c1 = Attempt { ..by("s1", charge("c1", 10, 40, :success)), layer: "pay" }
+  c2 = Attempt { ..by("s2", charge("c2", 160, 190, :success)), layer: "pay" }
   logged(tried("a", 0, 50, :unknown))
     + logged(tried("b", 150, 200, :success))
-    + logged(charge("c1", "s1", 10, 40), ["\"{parent_field}\": \"a\""])
-    + logged(charge("c2", "s2", 160, 190), ["\"{parent_field}\": \"b\""])
+    + logged(c1, ["\"{parent_field}\": \"a\""])
+    + logged(c2, ["\"{parent_field}\": \"b\""])
 }
 
 test "a double charge is flagged, or else its log is refused with the name to use" {
   expect problems(parse_log(double_charge("parent")), payment_layers)
     == [("c2", :unsafe_repeat("c1"))]
   name = each(other_names)
-  expect refusal(double_charge(name)) == "line 3: \"{name}\": isn't read, so use parent"
+  expect log_refusal(double_charge(name)) == "line 3: \"{name}\": isn't read, so use parent"
 }
 
 const a = tried("a", 0, 10)
 
 test "a parent's id needn't be text to be refused" {
-  expect refusal(logged(a, [`"parent_id": 17`])) == `line 1: "parent_id": isn't read, so use parent`
+  expect log_refusal(logged(a, [`"parent_id": 17`]))
+    == `line 1: "parent_id": isn't read, so use parent`
 }
 
 test "a field that names no parent is skipped" {
@@ -86,7 +79,7 @@ test "a line is refused just when it would lose a parent, however that's written
   if values.all(value => value is "null" | `""`) {
     expect parse_log(logged(attempt, fields)) == [attempt]
   } else {
-    expect refusal(logged(attempt, fields)) == "line 1: \"{name}\": isn't read, so use parent"
+    expect log_refusal(logged(attempt, fields)) == "line 1: \"{name}\": isn't read, so use parent"
   }
 
   expect parse_log(logged(attempt, fields + [`"p\u0061rent":null`])) == [attempt]

@@ -1,52 +1,42 @@
 // Unsafe work that's passed on by more than one route.
 import polite { Attempt, Outcome, Problem, parse_log }
-import ./helpers { logged, payment_layers, problems, tried }
+import ./helpers { charge, logged, payment_layers, problems, tried, under }
 
-fn charge(id: Str, parent: Str, start: Int, end: Int, outcome: Outcome) -> Attempt {
-  Attempt {
-    ..tried(id, start, end, outcome),
-    parent,
-    layer: "pay",
-    operation: "charge",
-    is_safe_to_repeat: false,
-  }
-}
-
-fn found(log: [Attempt]) -> List<(Text, Problem)> {
+fn problems_via_json(log: [Attempt]) -> List<(Text, Problem)> {
   problems(parse_log(log.map(attempt => logged(attempt)).join("")), payment_layers)
 }
 
 // A proxy logs c1 as transient, though k1 succeeded. So the fallback charges the card again.
 const r = tried("r", 0, 900, :success)
-const c1 = charge("c1", "r", 10, 50, :transient)
-const k1 = charge("k1", "c1", 20, 40, :success)
+const c1 = under("r", "pay", charge("c1", 10, 50, :transient))
+const k1 = under("c1", "pay", charge("k1", 20, 40, :success))
 const f = Attempt { ..tried("f", 200, 400, :success), parent: "r", layer: "api" }
-const c2 = charge("c2", "f", 210, 300, :success)
-const k2 = charge("k2", "c2", 220, 290, :success)
+const c2 = under("f", "pay", charge("c2", 210, 300, :success))
+const k2 = under("c2", "pay", charge("k2", 220, 290, :success))
 
 const charged_twice: List<(Text, Problem)> = [("k2", :unsafe_repeat("k1"))]
 
 test "a charge that both routes pass on is flagged" {
-  expect found([r, c1, Attempt { ..k1, outcome: each(:success, :unknown) }, f, c2, k2])
+  expect problems_via_json([r, c1, Attempt { ..k1, outcome: each(:success, :unknown) }, f, c2, k2])
     == charged_twice
 }
 
 test "it's flagged if only the passed-on attempts are marked unsafe" {
   proxies = [c1, c2].map(proxy => Attempt { ..proxy, is_safe_to_repeat: true })
-  expect found(proxies + [r, k1, f, k2]) == charged_twice
+  expect problems_via_json(proxies + [r, k1, f, k2]) == charged_twice
 }
 
 test "it isn't if the first is known to have done nothing" {
-  expect found([r, c1, Attempt { ..k1, outcome: :transient }, f, c2, k2]) == []
+  expect problems_via_json([r, c1, Attempt { ..k1, outcome: :transient }, f, c2, k2]) == []
 }
 
 test "if the first proxy succeeded too, each attempt repeats its like" {
-  expect found([r, Attempt { ..c1, outcome: :success }, k1, f, c2, k2])
+  expect problems_via_json([r, Attempt { ..c1, outcome: :success }, k1, f, c2, k2])
     == [("c2", :unsafe_repeat("c1")), ("k2", :unsafe_repeat("k1"))]
 }
 
 test "what a passed-on attempt says doesn't count for its parent" {
-  expect found([r, c1, k1, f, c2]) == []
+  expect problems_via_json([r, c1, k1, f, c2]) == []
 }
 
 // A route is a charge, and then each attempt that passes it on in turn.
@@ -60,13 +50,8 @@ fn take_routes(routes: [Route]) -> List<Attempt> {
   for number, route in routes {
     log.push(Attempt { ..f, id: "{number}", operation: "route {number}" })
     for depth, hop in route {
-      made = charge(
-        "{number}.{depth}",
-        log[log.size - 1].id,
-        number * 100,
-        number * 100 + 50,
-        hop.outcome,
-      )
+      own = charge("{number}.{depth}", number * 100, number * 100 + 50, hop.outcome)
+      made = under(log[log.size - 1].id, "pay", own)
       log.push(Attempt { ..made, is_safe_to_repeat: hop.is_safe_to_repeat })
     }
   }
@@ -92,6 +77,6 @@ test "a charge is flagged just when one that was passed on as often may have bee
   }
 
   log = [Attempt { ..r, parent }] + take_routes(routes)
-  expect found(log) == expected
-  expect found(log.reversed()) == expected.reversed()
+  expect problems_via_json(log) == expected
+  expect problems_via_json(log.reversed()) == expected.reversed()
 }

@@ -1,6 +1,6 @@
 import json
 import polite { Attempt, BadLine, Budget, Policy, parse_log, parse_policies }
-import ./helpers { at_ms, refusal, tried }
+import ./helpers { at_ms, log_refusal, tried }
 
 const who = `"id":"b","layer":"db","client":"api-1","operation":"charge"`
 const when = `"start":"1970-01-01T00:00:01Z","end":"1970-01-01T01:00:01.5+01:00"`
@@ -145,7 +145,7 @@ test "a hint under the wrong name is refused, with the name to use" {
   bad = hinted(each(`"retry_after": 30`, `"retry_after": "30", "retry_after_ms": null`))
   text = line(`"outcome":"success"`) + "\n" + bad
   expect parse_log(text) fails BadLine { line: 2, .. }
-  expect refusal(text) == `line 2: "retry_after": isn't read, so use retry_after_ms`
+  expect log_refusal(text) == `line 2: "retry_after": isn't read, so use retry_after_ms`
 }
 
 test "the raw header may be kept beside the hint, or be null" {
@@ -195,6 +195,7 @@ test "a line is refused just when it would lose a hint, however that's written" 
   } else if values.all(value => value == "null") {
     expect parse_log(text) == [plain]
   } else {
-    expect refusal(text).starts_with("line 1: ") and refusal(text).contains("retry_after_ms")
+    expect log_refusal(text).starts_with("line 1: ")
+      and log_refusal(text).contains("retry_after_ms")
   }
 }

@@ -1,9 +1,5 @@
-import polite { Attempt, Outcome, Policy }
-import ./helpers { lenient, lenient_layers, problems, tried, under }
-
-fn charge(id: Str, start: Int, end: Int, outcome: Outcome = :transient) -> Attempt {
-  Attempt { ..tried(id, start, end, outcome), operation: "charge", is_safe_to_repeat: false }
-}
+import polite { Attempt }
+import ./helpers { charge, limited, problems, tried, under }
 
 test "every retry after a permanent error is flagged, whatever the tolerance" {
   log = [tried("a", 0, 10, :permanent), tried("b", 10, 20), tried("c", 30, 40, :success)]
@@ -104,7 +100,7 @@ test "so is a retry after a permanent error" {
 
 test "an attempt's repeats are listed before its other problems, with a permanent error first" {
   log = [charge("a", 0, 10, :unknown), charge("b", 10, 20, :permanent), charge("c", 20, 30)]
-  expect problems(log, [Policy { ..lenient("app"), max_attempts: 2 }]) == [
+  expect problems(log, [limited("app", 2)]) == [
     ("b", :unsafe_repeat("a")),
     ("c", :after_permanent_error("b")),
     ("c", :unsafe_repeat("a")),

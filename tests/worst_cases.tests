@@ -1,19 +1,17 @@
 import polite { Attempt, AttemptLimit, Bound, Jitter, Policy, Span, wait_range, worst_case }
-import ./helpers { lenient, problems, tried }
-
-fn limited(max_attempts: AttemptLimit?) -> Policy { Policy { ..lenient("app"), max_attempts } }
+import ./helpers { limited, problems, tried }
 
 test "three layers of three attempts permit twenty-seven" {
-  expect worst_case([limited(3), limited(3), limited(3)]) == :at_most(27)
-  expect worst_case([limited(2), limited(1), limited(5)]) == :at_most(10)
+  expect worst_case([limited("app", 3), limited("app", 3), limited("app", 3)]) == :at_most(27)
+  expect worst_case([limited("app", 2), limited("app", 1), limited("app", 5)]) == :at_most(10)
   expect worst_case([]) == :at_most(1)
 }
 
 test "a huge or endless worst case says so" {
-  huge = limited(1 << 32)
-  expect worst_case([huge, huge, limited(1)]) == :astronomical
-  expect worst_case([huge, huge, limited(none)]) == :unlimited
-  expect worst_case([limited(none), limited(2)]) == :unlimited
+  huge = limited("app", 1 << 32)
+  expect worst_case([huge, huge, limited("app", 1)]) == :astronomical
+  expect worst_case([huge, huge, limited("app", none)]) == :unlimited
+  expect worst_case([limited("app", none), limited("app", 2)]) == :unlimited
 }
 
 // The waits are 100, 200, 400, 400 ms and so on.
