@@ -1,5 +1,5 @@
 import json
-import polite { Attempt, AttemptLimit, Options, Outcome, Policy, Problem, Span, audit, parse_log }
+import polite { Attempt, AttemptLimit, Options, Outcome, Policy, Problem, Span, audit }
 
 pub fn at_ms(ms: Int) -> Moment { Moment.epoch() + ms * 1ms }
 
@@ -69,9 +69,4 @@ pub fn problems(
 // The attempt as a line of a log, with more fields that are given as JSON.
 pub fn logged(attempt: Attempt, fields: [Text] = []) -> Text {
   json.encode(attempt).trim_suffix("}") + fields.map(field => ",{field}").join("") + "}\n"
-}
-
-pub fn log_refusal(log: Str) -> Text {
-  _ = parse_log(log) catch e { return "{e}" }
-  "accepted"
 }
