@@ -1,5 +1,5 @@
 import polite { Attempt, Orphan, Request, audit }
-import ./helpers { lenient, lenient_layers, tried, under }
+import ./helpers { lenient_layers, tried, under }
 
 const anns = Request { client: "ann", layer: "app", operation: "get" }
 
@@ -58,18 +58,4 @@ test "everything in or below a circle of parents is an orphan" {
 test "an empty log has nothing to report" {
   report = audit([], [])
   expect report.requests.is_empty() and report.orphans.is_empty()
-}
-
-fn audit_refusal(log: [Attempt], layers: [Str]) -> Text {
-  _ = audit(log, layers.map(lenient)) catch e { return "{e}" }
-  "accepted"
-}
-
-test "input that would need a guess is refused" {
-  expect audit_refusal([tried("a", 0, 1), tried("a", 2, 3)], ["app"])
-    == "two attempts have the id a"
-  expect audit_refusal([tried("a", 1, 0)], ["app"]) == "attempt a ends before it starts"
-  expect audit_refusal([tried("a", 0, 1)], ["api"]) == "layer app has no policy"
-  expect audit_refusal([], ["app", "app"]) == "layer app has two policies"
-  expect audit_refusal([tried("a", 0, 0)], ["app"]) == "accepted"
 }

@@ -151,6 +151,16 @@ test "an attempt is flagged once, for the binding hint that ends last" {
   expect problems(log, three_tries) == [("a2", :ignored_hint("c", 1910ms))]
 }
 
+test "of two that end together, it's the one at its own operation, or else the first to arrive" {
+  other = asking(1005ms, sent("y", "other", 0, 5))
+  own = asking(1s, sent("a", "get", 0, 10))
+  before: List<Attempt> = each([other, own], [own, other])
+  retry = (before + [sent("b", "get", 110, 120)]).map(attempt => to("db", attempt))
+  expect problems(retry, three_tries) == [("b", :ignored_hint("a", 900ms))]
+  third = (before + [sent("b", "third", 110, 120)]).map(attempt => to("db", attempt))
+  expect problems(third, three_tries) == [("b", :ignored_hint("y", 900ms))]
+}
+
 test "a call that fails over and comes back is still bound, even in another client's hands" {
   call = [a, to("s2", asking(1h, sent("a2", "get 1", 110))), by("bob", sent("a3", "get 1", 310))]
   expect problems(call.map(attempt => Attempt { ..attempt, parent: "lost" }), three_tries)

@@ -1,6 +1,6 @@
 import polite { Attempt, Lockstep, Options, Span, audit }
 import random
-import ./helpers { at_ms, lenient_layers, tried, under }
+import ./helpers { at_ms, lenient_layers, payment_layers, tried, under }
 
 // One call, with an attempt at each of these times.
 fn calling(client: Str, starts: [Int], operation: Str = "get") -> List<Attempt> {
@@ -155,6 +155,22 @@ test "three herds that share their first wave are three groups" {
   herds = [(named("a", 100), 200), (named("b", 100), 250), (named("c", 100), 300)]
   expect groups(herds.flat_map(((names, last)) => herd_of(names, [0, 100, last])))
     == herds.map(((names, last)) => group(names, [100, last]))[..]
+}
+
+test "groups of one size are in the order of their first waves, and then of their layers' names" {
+  herds = [
+    ("app", herd_of(["a", "b", "c"], [1000, 1100, 1300])),
+    ("api", herd_of(["d", "e", "f"], [1000, 1100, 1300])),
+    ("pay", herd_of(["x", "y", "z"], [0, 100, 300])),
+  ]
+
+  log = herds.flat_map(((layer, calls)) => {
+    calls.flat_map(call => call.map(attempt => Attempt { ..attempt, layer }))
+  })
+
+  report = audit(log, payment_layers)
+  expect report.violations == []
+  expect report.in_step.map(herd => herd.layer) == ["pay", "api", "app"]
 }
 
 test "a group of 20 clients only needs a quarter of those who went on" {

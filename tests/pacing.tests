@@ -1,5 +1,5 @@
 import polite { Attempt, Policy, Violation, WaitRange, audit, wait_range }
-import ./helpers { lenient, problems, tried, under }
+import ./helpers { lenient, problems, three_tries, tried, under }
 
 // Waits 50 to 100 ms, and then 100 to 200 ms.
 const app = Policy { layer: "app", max_attempts: 3, first_wait: 100ms, jitter: :equal }
@@ -39,6 +39,20 @@ test "a retry that overlaps the attempt before it is too soon, even with full ji
 test "the tolerance widens the range at both ends" {
   expect problems(waiting([45, 205]), [app], 5ms) == []
   expect problems(waiting([44, 206]), [app], 5ms).size == 2
+}
+
+test "a large tolerance excuses not waiting at all" {
+  log = waiting([0, 0])
+  expect problems(log, three_tries, 200ms) == []
+  expect problems(log, three_tries, 199ms)
+    == [("a3", :wait_too_short(0s, WaitRange { shortest: 200ms, longest: 200ms }))]
+}
+
+test "a log that begins in the middle of a call can get its client accused" {
+  log = [tried("a", 0, 0), tried("b", 100, 100), tried("c", 300, 300)]
+  expect problems(log, three_tries) == []
+  expect problems(log[1..], three_tries)
+    == [("c", :wait_too_long(200ms, WaitRange { shortest: 100ms, longest: 100ms }))]
 }
 
 test "each attempt past the limit is flagged" {

@@ -71,6 +71,16 @@ test "a refusal says which line and field are wrong" {
   expect message.starts_with("line 2: ") and message.contains("retry_after_ms")
 }
 
+test "a line with several faults is refused for a bad value, its hint, its parent and then its id" {
+  nameless = tried("", 0, 10)
+  fields: List<Text> = [`"parentId": "x"`, `"parent_id": "x"`, `"retry_after": 30`]
+  undecided = logged(nameless, fields).replace(`"transient"`, `"maybe"`)
+  expect log_refusal(undecided).starts_with(`line 1: "outcome": `)
+  expect log_refusal(logged(nameless, fields)).starts_with(`line 1: "retry_after": `)
+  expect log_refusal(logged(nameless, fields[..2])).starts_with(`line 1: "parentId": `)
+  expect log_refusal(logged(nameless)).starts_with(`line 1: "id": `)
+}
+
 test "a log's hint may still have a fraction of a microsecond" {
   expect parse_log(logged(tried("a", 0, 10), [`"retry_after_ms": 7.8125`]))[0].retry_after == 7812us
 }

@@ -96,6 +96,16 @@ test "a first wait with a fraction of a microsecond is refused" {
   expect policy_refusal(text) == `"[0].first_wait_ms": ` + inexact
 }
 
+test "that's reported ahead of any other fault, even in an earlier policy" {
+  text = """
+    [\{"layer": "app", "max_attempts": 0, "first_wait_ms": 100},
+     \{"layer": "db", "max_attempts": 3, "first_wait_ms": 7.8125}]
+    """
+
+  expect policy_refusal(text) == `"[1].first_wait_ms": ` + inexact
+  expect policy_refusal(text.replace("7.8125", "100")).starts_with(`"[0].max_attempts": `)
+}
+
 fn read_first_wait(ms: Str) -> Duration {
   parse_policies(app_json(`"first_wait_ms": ` + ms))[0].first_wait
 }
