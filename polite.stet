@@ -13,7 +13,7 @@ import ./src/hints
 import ./src/input
 import ./src/lockstep
 import ./src/multiplication
-import ./src/offenses { is_accurate, is_fair, is_guilty, repeats_unsafely, retries_refusal }
+import ./src/offenses { is_accurate, is_fair, is_guilty, repeats_unsafely, retries_permanent_error }
 import ./src/operations
 import ./src/pacing
 import ./src/policies
@@ -102,7 +102,9 @@ pub fn audit(log: [Attempt], declared: [Policy], options: Options = Options {}) 
   claim if succeeds {
     every at, attempt in log {
       every earlier in 0..log.size {
-        if retries_refusal(log, at, earlier) { is_flagged(result.violations, attempt, :refusal) }
+        if retries_permanent_error(log, at, earlier) {
+          is_flagged(result.violations, attempt, :permanent_error)
+        }
       }
     }
   }

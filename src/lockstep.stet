@@ -149,13 +149,8 @@ type Pack { members: List<Size>, waves: List<Moment>, just_left_crowd: Bool = fa
 
 // Returns each herd's clients, in order, and the waves that they shared.
 //
-// A large crowd has a few that land together twice by chance, so a herd has to have its share of
-// those who went on from its last wave. That's of the calls and of the clients, or one client with
-// many calls would make a herd of anyone who landed beside it. Fewer than that may still be a herd
-// within a crowd, so they're followed further. But a crowd breaks into many such packs, and one of
-// them may be lucky, so a pack that has just left one has to be twice the usual size, or else stay
-// together once more. A pack that's followed loses half of its calls or its clients at least every
-// other wave, which keeps the search short.
+// Those who stay together but aren't yet a herd are followed further, as a pack of their own. Such
+// a pack loses half of its calls or its clients at least every other wave, so the search is short.
 fn find_herds(retries: [Retry], min_clients: GroupSize) -> Map<List<Str>, Set<Moment>> {
   proved require are_chained(retries)
   claim every clients, shared in result { is_herd(retries, min_clients, clients, shared) }
@@ -174,7 +169,11 @@ fn find_herds(retries: [Retry], min_clients: GroupSize) -> Map<List<Str>, Set<Mo
 
     went_on: List<Size> = pack.members.filter(at => retries[at].has_next).map(at => at + 1)
     prove every at in went_on { was_in(retries, at, pack.waves) }
-    clients_who_went_on = Set.of(went_on.map(at => retries[at].client)).size
+    crowd = Headcount {
+      calls: went_on.size,
+      clients: Set.of(went_on.map(at => retries[at].client)).size,
+    }
+
     for wave, members in went_on.group_by(at => retries[at].wave) {
       invariant every other in packs { is_pack(retries, other) }
       invariant every names, starts in herds { is_herd(retries, min_clients, names, starts) }
@@ -193,10 +192,9 @@ fn find_herds(retries: [Retry], min_clients: GroupSize) -> Map<List<Str>, Set<Mo
       }
 
       prove clients.all_distinct(client => client)
-      parts = parts_for(clients.size)
-      if members.size * parts < went_on.size or clients.size * parts < clients_who_went_on {
+      if not has_share(Headcount { calls: members.size, clients: clients.size }, crowd) {
         packs.push(Pack { members, waves: shared, just_left_crowd: true })
-      } else if pack.just_left_crowd and clients.size / 2 < min_clients {
+      } else if pack.may_be_lucky(clients.size, min_clients) {
         packs.push(Pack { members, waves: shared })
       } else {
         herds.get_or_insert(clients, Set()).extend(shared)
@@ -207,9 +205,21 @@ fn find_herds(retries: [Retry], min_clients: GroupSize) -> Map<List<Str>, Set<Mo
   herds
 }
 
-// A group has to be at least one part in this many. A large one is less likely to be chance.
-fn parts_for(clients: Size) -> Int {
-  if clients >= 20 { 4 } else { 2 }
+type Headcount { calls: Size, clients: Size }
+
+// A few of a large crowd land together twice by chance, so a herd has to have its share of those
+// who went on from its last wave. That's of the calls and of the clients, or one client with many
+// calls would make a herd of anyone who landed beside it.
+fn has_share(group: Headcount, crowd: Headcount) -> Bool {
+  // A large group is less likely to be chance, so it needs a quarter and not half.
+  parts = if group.clients >= 20 { 4 } else { 2 }
+  group.calls * parts >= crowd.calls and group.clients * parts >= crowd.clients
+}
+
+// A crowd breaks into many packs, and one of them may stay together by luck. So a pack that has
+// just left one has to keep twice the usual number of clients, or else stay together once more.
+fn Pack.may_be_lucky(self, clients_kept: Size, min_clients: GroupSize) -> Bool {
+  @just_left_crowd and clients_kept / 2 < min_clients
 }
 
 // Enough different clients each retried in every one of two or more waves. Windows can overlap, so

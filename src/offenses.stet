@@ -49,7 +49,7 @@ pub spec fn is_guilty(
     :caller => any caller in 0..log.size {
       gave_up_above(log, at, caller) and log[at].end.micros() - log[caller].end.micros() > slack
     }
-    :refusal => any earlier in 0..log.size { retries_refusal(log, at, earlier) }
+    :permanent_error => any earlier in 0..log.size { retries_permanent_error(log, at, earlier) }
     :unsafe_repeat => any earlier in 0..log.size { repeats_unsafely(log, at, earlier) }
     :budget => policy.budget is some(budget) and is_over_budget(log, budget, at)
   }
@@ -96,7 +96,7 @@ pub spec fn is_accurate(
       id == log[caller].id and outlives(log, at, caller, overrun, 0s)
     }
     :after_permanent_error(id) => any earlier in 0..log.size {
-      id == log[earlier].id and retries_refusal(log, at, earlier)
+      id == log[earlier].id and retries_permanent_error(log, at, earlier)
     }
     :unsafe_repeat(id) => any earlier in 0..log.size {
       id == log[earlier].id and repeats_unsafely(log, at, earlier)
@@ -164,7 +164,7 @@ pub spec fn was_answered(log: [Attempt], at: Int, earlier: Int) -> Bool {
     and log[earlier].end <= log[at].start
 }
 
-pub spec fn retries_refusal(log: [Attempt], at: Int, earlier: Int) -> Bool {
+pub spec fn retries_permanent_error(log: [Attempt], at: Int, earlier: Int) -> Bool {
   was_answered(log, at, earlier) and log[earlier].outcome is :permanent
 }
 
@@ -181,7 +181,7 @@ pub spec fn repeats_unsafely(log: [Attempt], at: Int, earlier: Int) -> Bool {
 // One request may have done the same unsafe thing in both of these attempts.
 pub spec fn may_be_done_twice(log: [Attempt], a: Int, b: Int) -> Bool {
   a != b
-    and terms.same_work(log, a, b)
+    and terms.same_layer_and_name(log, a, b)
     and terms.same_request(log, a, b)
     and ((not terms.passes_on(log, a) and not terms.passes_on(log, b))
       or pass_on_same_work(log, a, b))

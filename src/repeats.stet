@@ -1,7 +1,7 @@
 // Finds the repeats that no policy or tolerance can excuse. Each check takes whole operations in
 // order, so it sees a repeat that came from a caller's retry too.
 import ./attempts { Attempt }
-import ./offenses { repeats_unsafely, retries_refusal }
+import ./offenses { repeats_unsafely, retries_permanent_error }
 import ./operations { Operation, is_grouped }
 import ./routes
 import ./violations { Finding, Problem, is_found }
@@ -11,30 +11,32 @@ pub fn find(log: [Attempt], grouped: [Operation], works: [List<Size>]) -> List<F
   proved require is_grouped(log, grouped), routes.are_whole(log, works)
   proved require every at in 0..log.size { routes.is_covered(log, works, at) }
   claim every at in 0..log.size {
-    has_refusal_found(log, result, at) and has_unsafe_found(log, result, at)
+    has_permanent_found(log, result, at) and has_unsafe_found(log, result, at)
   }
 
   claim every found in result { is_true_repeat(log, found.at, found.problem) }
 
-  find_refusals(log, grouped) + find_unsafe(log, works)
+  find_after_permanent(log, grouped) + find_unsafe(log, works)
 }
 
-fn find_refusals(log: [Attempt], grouped: [Operation]) -> List<Finding> {
+fn find_after_permanent(log: [Attempt], grouped: [Operation]) -> List<Finding> {
   proved require is_grouped(log, grouped)
-  claim every at in 0..log.size { has_refusal_found(log, result, at) }
+  claim every at in 0..log.size { has_permanent_found(log, result, at) }
   claim every found in result { is_true_repeat(log, found.at, found.problem) }
 
   var findings = List<Finding>()
   for index, operation in grouped {
     invariant every found in findings { is_true_repeat(log, found.at, found.problem) }
     invariant every i in 0..index {
-      every at in grouped[i].attempts { has_refusal_found(log, findings, at) }
+      every at in grouped[i].attempts { has_permanent_found(log, findings, at) }
     }
 
     order = operation.attempts
     prove every k in 0..order.size {
       every earlier in 0..log.size {
-        if retries_refusal(log, order[k], earlier) { follows_permanent_error(log, order, k) }
+        if retries_permanent_error(log, order[k], earlier) {
+          follows_permanent_error(log, order, k)
+        }
       }
     } by {
       operations.earlier_is_before(log, order, k, earlier)
@@ -75,9 +77,9 @@ fn find_unsafe(log: [Attempt], works: [List<Size>]) -> List<Finding> {
   findings
 }
 
-pub spec fn has_refusal_found(log: [Attempt], findings: [Finding], at: Int) -> Bool {
+pub spec fn has_permanent_found(log: [Attempt], findings: [Finding], at: Int) -> Bool {
   every earlier in 0..log.size {
-    if retries_refusal(log, at, earlier) { is_found(findings, at, :refusal) }
+    if retries_permanent_error(log, at, earlier) { is_found(findings, at, :permanent_error) }
   }
 }
 
@@ -91,7 +93,7 @@ pub spec fn is_true_repeat(log: [Attempt], at: Int, problem: Problem) -> Bool {
   any earlier in 0..log.size {
     (problem is :after_permanent_error(id)
         and id == log[earlier].id
-        and retries_refusal(log, at, earlier))
+        and retries_permanent_error(log, at, earlier))
       or (problem is :unsafe_repeat(id)
         and id == log[earlier].id
         and repeats_unsafely(log, at, earlier))
@@ -109,29 +111,29 @@ fn after_permanent_errors(log: [Attempt], order: [Size]) -> List<Finding> {
     any k in 0..order.size {
       found.at == order[k] and any j in 0..k {
         found.problem == :after_permanent_error(log[order[j]].id)
-          and is_refused(log[order[j]], log[order[k]])
+          and is_known_permanent(log[order[j]], log[order[k]])
       }
     }
   }
 
   var findings = List<Finding>()
-  var refused: Size? = none  // The first attempt to end with a permanent error.
+  var first_error: Size? = none  // The first attempt to end with a permanent error.
   for k, at in order {
-    invariant if refused is some(j) { j < k and log[order[j]].outcome is :permanent }
+    invariant if first_error is some(j) { j < k and log[order[j]].outcome is :permanent }
     invariant every i in 0..k {
       if log[order[i]].outcome is :permanent {
-        refused is some(j) and log[order[j]].end <= log[order[i]].end
+        first_error is some(j) and log[order[j]].end <= log[order[i]].end
       }
     }
 
     attempt = log[at]
-    if refused is some(j) and log[order[j]].end <= attempt.start {
+    if first_error is some(j) and log[order[j]].end <= attempt.start {
       findings.push(Finding { at, problem: :after_permanent_error(log[order[j]].id) })
     }
 
     if attempt.outcome is :permanent {
-      if refused is some(j) and log[order[j]].end <= attempt.end { continue }
-      refused = k
+      if first_error is some(j) and log[order[j]].end <= attempt.end { continue }
+      first_error = k
     }
   }
 
@@ -180,10 +182,10 @@ fn unsafe_repeats(log: [Attempt], order: [Size]) -> List<Finding> {
 }
 
 spec fn follows_permanent_error(log: [Attempt], order: [Size], k: Int) -> Bool {
-  any j in 0..k { is_refused(log[order[j]], log[order[k]]) }
+  any j in 0..k { is_known_permanent(log[order[j]], log[order[k]]) }
 }
 
-spec fn is_refused(earlier: Attempt, later: Attempt) -> Bool {
+spec fn is_known_permanent(earlier: Attempt, later: Attempt) -> Bool {
   earlier.outcome is :permanent and earlier.end <= later.start
 }
 

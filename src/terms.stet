@@ -61,9 +61,9 @@ pub spec fn same_client(log: [Attempt], a: Int, b: Int) -> Bool {
     and log[a].client == log[b].client
 }
 
-// The same work for the same parent, or for the same client if there's no parent.
+// The same layer and name for the same parent, or for the same client if there's no parent.
 pub spec fn same_call(log: [Attempt], a: Int, b: Int) -> Bool {
-  same_work(log, a, b)
+  same_layer_and_name(log, a, b)
     and log[a].parent == log[b].parent
     and (log[a].parent is not none or log[a].client == log[b].client)
 }
@@ -85,11 +85,11 @@ pub spec fn is_first(log: [Attempt], at: Int, first: Int) -> Bool {
   same_call(log, at, first) and retry_of(log, first) == 0
 }
 
-// The same call, or else the same work for two attempts at one operation.
+// The same call, or else the same layer and name below two attempts at one operation.
 pub spec fn same_operation(log: [Attempt], a: Int, b: Int) -> Bool {
   opaque
 
-  claim if result { same_work(log, a, b) }
+  claim if result { same_layer_and_name(log, a, b) }
   claim if same_call(log, a, b) { result }
 
   same_operation_within(log, a, b, log.size)
@@ -106,17 +106,18 @@ pub spec fn same_operation_within(log: [Attempt], a: Int, b: Int, links: Int) ->
 
   if same_call(log, a, b) { return true }
   links > 0
-    and same_work(log, a, b)
+    and same_layer_and_name(log, a, b)
     and parent_of(log, a) is some(above_a)
     and parent_of(log, b) is some(above_b)
     and same_operation_within(log, above_a, above_b, links - 1)
 }
 
-// What an unsafe repeat goes by. Two attempts that pass work on match whenever their parents do,
-// except in or below a circle, where their routes have to match.
+// This is what README.md calls the same work, which an unsafe repeat goes by. Two attempts that
+// pass work on match whenever their parents do, except in or below a circle, where their routes
+// have to match.
 pub spec fn same_by_any_route(log: [Attempt], a: Int, b: Int) -> Bool {
   same_operation(log, a, b)
-    or (same_work(log, a, b)
+    or (same_layer_and_name(log, a, b)
       and same_request(log, a, b)
       and are_passed_on_alike(log, a, b, if top_of(log, a) is none { 0 } else { log.size }))
 }
@@ -135,7 +136,7 @@ pub spec fn are_passed_on_alike(log: [Attempt], a: Int, b: Int, links: Int) -> B
 }
 
 pub spec fn passes_on(log: [Attempt], at: Int) -> Bool {
-  parent_of(log, at) is some(up) and same_work(log, at, up)
+  parent_of(log, at) is some(up) and same_layer_and_name(log, at, up)
 }
 
 // Their parents lead to the same original request, the same missing id or the same circle.
@@ -152,7 +153,7 @@ pub spec fn same_request(log: [Attempt], a: Int, b: Int) -> Bool {
   }
 }
 
-pub spec fn same_work(log: [Attempt], a: Int, b: Int) -> Bool {
+pub spec fn same_layer_and_name(log: [Attempt], a: Int, b: Int) -> Bool {
   0 <= a < log.size
     and 0 <= b < log.size
     and log[a].layer == log[b].layer

@@ -87,7 +87,7 @@ pub spec type Kind =
   | deadline
   | hint
   | caller
-  | refusal
+  | permanent_error
   | unsafe_repeat
   | budget
 
@@ -100,7 +100,7 @@ pub spec fn kind_of(problem: Problem) -> Kind {
     :past_deadline(_) => :deadline
     :ignored_hint(_, _) => :hint
     :outlived_caller(_, _) => :caller
-    :after_permanent_error(_) => :refusal
+    :after_permanent_error(_) => :permanent_error
     :unsafe_repeat(_) => :unsafe_repeat
     :over_budget(_, _) => :budget
   }

@@ -92,8 +92,8 @@ test "being on time doesn't excuse an unsafe repeat, a permanent error or a hint
   unsafe = overtaken(50).map(attempt => Attempt { ..attempt, is_safe_to_repeat: false })
   expect problems(unsafe, [app]) == [("b", :unsafe_repeat("a"))]
 
-  refused = asking(30ms, tried("a", 0, 80, :permanent))
-  expect problems([refused, tried("b", 50, 300), tried("c", 100, 300)], [app])
+  failed = asking(30ms, tried("a", 0, 80, :permanent))
+  expect problems([failed, tried("b", 50, 300), tried("c", 100, 300)], [app])
     == [("c", :after_permanent_error("a")), ("c", :ignored_hint("a", 10ms))]
 }
 

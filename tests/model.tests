@@ -185,10 +185,10 @@ fn budget_problems(log: [Attempt], paths: [Text], at: Size, policy: Policy) -> C
 }
 
 // `before` has the operation's earlier attempts.
-fn refusal_problems(this: Attempt, before: [Attempt]) -> Choices {
-  refused = before.filter(other => other.outcome == :permanent and other.end <= this.start)
-  refused
-    .filter(other => other.end == refused.map(a => a.end).min())
+fn permanent_error_problems(this: Attempt, before: [Attempt]) -> Choices {
+  failed = before.filter(other => other.outcome == :permanent and other.end <= this.start)
+  failed
+    .filter(other => other.end == failed.map(a => a.end).min())
     .map(other => Problem.after_permanent_error(other.id))
 }
 
@@ -246,7 +246,10 @@ fn model_problems(
 ) -> List<Choices> {
   this = log[at]
   before = earlier_with(log, paths, at)
-  var found: List<Choices> = [refusal_problems(this, before), unsafe_problems(log, works, at)]
+  var found: List<Choices> = [
+    permanent_error_problems(this, before),
+    unsafe_problems(log, works, at),
+  ]
   own = before.filter(other => other.end <= this.start)
   from_server = earlier_with(log, log.map(attempt => "{attempt.layer} {attempt.client}"), at)
     .filter(

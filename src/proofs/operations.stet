@@ -30,7 +30,7 @@ spec fn is_led(log: [Attempt], links: [Link], ancestries: [Ancestry], leaders: [
       every b in 0..log.size {
         (leaders[a] == leaders[b])
           == if links[a] is :parent(above_a) and links[b] is :parent(above_b) {
-            terms.same_work(log, a, b) and leaders[above_a] == leaders[above_b]
+            terms.same_layer_and_name(log, a, b) and leaders[above_a] == leaders[above_b]
           } else {
             same_call(log, a, b)
           }

@@ -92,7 +92,7 @@ spec fn same_within(log: [Attempt], passes: [Size?], leaders: [Size], a: Int, b:
     and if passes.get(a) is some(none) {
       leaders.get(a) == leaders.get(b)
     } else {
-      terms.same_work(log, a, b)
+      terms.same_layer_and_name(log, a, b)
     }
 }
 
