@@ -42,6 +42,7 @@ pub data Policy {
   hedge_after: Span? = none,
 }
 
+// Give a new length of time a name that ends in `_ms`, which is how reading.stet knows to check it.
 pub Policy is Json {
   first_wait as "first_wait_ms"
   max_wait as "max_wait_ms"

@@ -20,22 +20,18 @@ pub fn parse_log(text: Str) -> List<Attempt> fails BadLine {
   log
 }
 
-// A lone `retry_after` is refused and not read, since its unit isn't known.
 fn parse_attempt(line: Str) -> Attempt fails json.Error {
   var attempt = json.decode_strict<Attempt>(line, ignores_unknown_names: true)
-  if attempt.retry_after is none and has_misnamed_hint(line) {
-    error = json.Error { path: "retry_after", reason: "isn't read, so use retry_after_ms" }
-    fail error.with_logged_path("retry_after")
+  if attempt.retry_after is none and find_lost_hint(line) is some(name) {
+    fail field_error(name, "isn't read, so use retry_after_ms")
   }
 
-  if attempt.parent is none { refuse_misnamed_parent(line) }
-  if attempt.id == "" {
-    error = json.Error {
-      path: "id",
-      reason: "can't be empty, since nothing could name it as a parent",
-    }
+  if attempt.parent is none and find_lost_parent(line) is some(name) {
+    fail field_error(name, "isn't read, so use parent")
+  }
 
-    fail error.with_logged_path("id")
+  if attempt.id == "" {
+    fail field_error("id", "can't be empty, since nothing could name it as a parent")
   }
 
   // Some tracers write an empty name for none.
@@ -44,33 +40,47 @@ fn parse_attempt(line: Str) -> Attempt fails json.Error {
   attempt
 }
 
+// The name is always one of this module's, so a log may show it.
+fn field_error(name: Str, reason: LogLine) -> json.Error {
+  json.Error { path: name, reason }.with_logged_path("{name}")
+}
+
+// A lone `retry_after` is refused and not read, since its unit isn't known.
+fn find_lost_hint(line: Str) -> Text? fails json.Error {
+  // The quotes keep `retry_after_ms` from being a clue.
+  parsed = try parse_if_suspect(line, [`"retry_after"`])
+  find_field(parsed.root(), ["retry_after"], value => value.has_value())
+}
+
+const other_parent_names: List<Str> = ["parent_id", "parentId", "parent_span_id", "parentSpanId"]
+
+// Skipping such a field would make the attempt an original request, which hides its repeats.
+fn find_lost_parent(line: Str) -> Text? fails json.Error {
+  parsed = try parse_if_suspect(line, other_parent_names)
+  if parsed.root().get("parent") is not none { return none }  // Even a null is taken at its word.
+  find_field(parsed.root(), other_parent_names, value => {
+    value.has_value() and value.as_text() != ""
+  })
+}
+
 // Only decoding decides whether a field may be repeated or deeply nested, as an unknown one may.
 const any_fields = json.Options { allow_duplicates: true, keep_deeper_raw: true }
 
-fn has_misnamed_hint(line: Str) -> Bool fails json.Error {
-  // Parsing every line again would double the time. An escape could spell the name too.
-  if not line.contains(`"retry_after"`) and not line.contains(`\u`) { return false }
-
-  parsed = json.parse_with(line, any_fields)
-  parsed.root().entries().any(field => field.name == "retry_after" and field.value.has_value())
+// Parsing every line again would double the time. So this returns none unless the line has one of
+// the clues to a field's name, or an escape, which could spell that name too.
+fn parse_if_suspect(line: Str, clues: [Str]) -> json.Doc? fails json.Error {
+  if not clues.any(clue => line.contains(clue)) and not line.contains(`\u`) { return none }
+  json.parse_with(line, any_fields)
 }
 
-const other_parent_names: List<Text> = ["parent_id", "parentId", "parent_span_id", "parentSpanId"]
-
-// Skipping such a field would make the attempt an original request, which hides its repeats.
-fn refuse_misnamed_parent(line: Str) fails json.Error {
-  if not other_parent_names.any(name => line.contains(name)) and not line.contains(`\u`) { return }
-
-  parsed = json.parse_with(line, any_fields)
-  if parsed.root().get("parent") is not none { return }  // Even a null is taken at its word.
-  for field in parsed.root().entries() {
-    if other_parent_names.has(field.name)
-        and field.value.has_value()
-        and field.value.as_text() != "" {
-      // An error only shows a name that was looked up.
-      fail parsed.at(field.name).error("isn't read, so use parent")
-    }
+// Returns the name of the first field that has one of these names, and a value that matters.
+fn find_field(object: json.Node, names: [Str], matters: fn(json.Node) -> Bool) -> Text?
+    fails json.Error {
+  for field in object.entries() {
+    if names.has(field.name) and matters(field.value) { return field.name }
   }
+
+  none
 }
 
 // An unknown field is refused, since a misspelled limit would otherwise never be checked.
@@ -92,14 +102,18 @@ pub fn parse_policies(text: Str) -> List<Policy> fails json.Error {
 fn refuse_inexact_lengths(settings: json.Node) fails json.Error {
   :object(fields) = settings.value() else return
   for field in fields {
-    is_length = field.name.ends_with("_ms") or field.name == "added"
-    if is_length and has_partial_microsecond(field.value) {
+    if names_length(field.name) and has_partial_microsecond(field.value) {
       fail settings.at(field.name).error(
         "must be a whole number of microseconds, since rounding could get a fair client flagged"
       )
     }
   }
 }
+
+// A length of time is known by its name alone. The jitter `added` is the only one without `_ms`,
+// since JSON gives it its case's name. A new one would be missed, and silently rounded, unless its
+// name ends in `_ms` or is added here, and `parse_policies` looks in the object that holds it.
+fn names_length(name: Str) -> Bool { name.ends_with("_ms") or name == "added" }
 
 fn has_partial_microsecond(length: json.Node) -> Bool {
   ms = length.as_float() else return false
