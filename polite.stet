@@ -15,6 +15,7 @@ import ./src/lockstep
 import ./src/multiplication
 import ./src/offenses { is_accurate, is_fair, is_guilty, repeats_unsafely, retries_permanent_error }
 import ./src/operations
+import ./src/ordering
 import ./src/pacing
 import ./src/policies
 import ./src/ranges

@@ -2,7 +2,8 @@
 import ./attempts { Attempt }
 import ./clients { Client }
 import ./offenses { firsts_made, is_in_window, is_over_budget, retries_allowed, retries_used }
-import ./operations { is_in_order, marks_retries }
+import ./operations { marks_retries }
+import ./ordering { in_order, is_in_order }
 import ./policies { Budget, Policy }
 import ./terms { policy_of, precedes, retry_of, same_client }
 import ./violations { Finding, is_found }
@@ -41,8 +42,8 @@ fn check_client(log: [Attempt], is_retry: [Bool], own: [Size], budget: Budget) -
   claim every at in own { is_checked(log, budget, result, at) }
   claim every found in result { own.has(found.at) and is_right(log, budget, found) }
 
-  firsts = clients.in_order(log, own.filter(at => not is_retry[at]))
-  retries = clients.in_order(log, own.filter(at => is_retry[at]))
+  firsts = in_order(log, own.filter(at => not is_retry[at]))
+  retries = in_order(log, own.filter(at => is_retry[at]))
   prove every at in own {
     are_own(log, at, firsts, false) and are_own(log, at, retries, true)
   }

@@ -1,7 +1,6 @@
 // Works out which attempts each client made. A client is one name in one layer.
 import ./attempts { Attempt }
 import ./input { numbers_layers }
-import ./operations { is_in_order }
 import ./policies { Policy }
 import ./terms { policy_of, same_client }
 
@@ -47,14 +46,6 @@ pub fn group(log: [Attempt], layers: [Size]) -> List<Client> {
   }
 
   clients
-}
-
-// Sorts by start, then by end, and then by place in the log.
-pub fn in_order(log: [Attempt], attempts: [Size]) -> List<Size> {
-  proved require attempts.all_distinct(at => at), every at in attempts { at < log.size }
-  claim is_permutation(result, attempts) and is_in_order(log, result)
-
-  attempts.sorted_by(at => (log[at].start, log[at].end, at))
 }
 
 // Each client in the log is listed once, with just its own attempts.

@@ -2,7 +2,8 @@
 import ./attempts { Attempt }
 import ./clients { Client }
 import ./offenses { pause_end, was_known_for, was_sent_away }
-import ./operations { Operation, is_grouped, is_in_order }
+import ./operations { Operation, is_grouped }
+import ./ordering { in_order, is_in_order }
 import ./policies { Span }
 import ./terms { same_operation }
 
@@ -70,7 +71,7 @@ pub fn by_client(log: [Attempt], everyone: [Client], tolerance: Span) -> HeardBy
 
     // Only a named server's hints reach a client's other work, so the rest needn't be sorted.
     named = client.attempts.filter(at => log[at].server is not none)
-    order = clients.in_order(log, named)
+    order = in_order(log, named)
     listen(log, order, 0s, edit arrived)
     listen(log, order, tolerance, edit settled)
     prove every at in client.attempts {
@@ -131,7 +132,7 @@ fn listen(log: [Attempt], order: [Size], notice: Span, edit heard: [Heard]) {
     prove every from in 0..log.size {
       is_among(landed, from) == (is_among(order, from) and was_known_for(log, notice, at, from))
     } by {
-      operations.earlier_is_before(log, order, k, from)
+      ordering.earlier_is_before(log, order, k, from)
     }
 
     heard[at] = arrived.heard_by(log[at])

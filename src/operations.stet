@@ -5,16 +5,16 @@
 import ./ancestry { Ancestry, Link, depth_of, is_parents_first, is_traced }
 import ./attempts { Attempt }
 import ./input { numbers_layers }
+import ./ordering { in_order, is_in_order }
 import ./policies { Policy }
 import ./terms {
-  has_request, tries_of, parent_of, policy_of, precedes, retry_of, same_call, same_operation,
+  has_request, parent_of, policy_of, precedes, retry_of, same_call, same_operation,
   same_operation_within,
 }
 
 part proofs/operations
 
-// Attempts are positions in the log. They're in the order that they started, then the order that
-// they ended, and then the log's order.
+// Attempts are positions in the log, and each list of them is in order.
 pub data Operation {
   layer: Size,
   // The operation that this one serves, which is earlier in the list. An orphan isn't given one.
@@ -42,7 +42,7 @@ pub fn group(
 
   var operations = gather(log, layers, links, ancestries)
   for edit operation in operations {
-    put_in_order(log, edit operation.attempts)
+    operation.attempts = in_order(log, replace(edit operation.attempts, []))
     operation.calls = calls_of(log, links, operation.attempts)
   }
 
@@ -182,14 +182,6 @@ fn find_leaders(
   leaders
 }
 
-fn put_in_order(log: [Attempt], edit attempts: [Size]) {
-  proved require is_whole_operation(log, attempts), attempts.all_distinct(at => at)
-  claim is_permutation(attempts, old attempts)
-  claim is_whole_operation(log, attempts) and is_in_order(log, attempts)
-
-  attempts.sort_by(at => (log[at].start, log[at].end, at))
-}
-
 fn calls_of(log: [Attempt], links: [Link], attempts: [Size]) -> List<List<Size>> {
   proved require is_whole_operation(log, attempts), is_in_order(log, attempts)
   proved require links.size == log.size,
@@ -268,12 +260,6 @@ pub spec fn is_whole_operation(log: [Attempt], attempts: [Size]) -> Bool {
 pub spec fn is_whole_call(log: [Attempt], call: [Size]) -> Bool {
   call.size > 0 and every a in call {
     a < log.size and every b in 0..log.size { call.has(b) == same_call(log, a, b) }
-  }
-}
-
-pub spec fn is_in_order(log: [Attempt], attempts: [Size]) -> Bool {
-  every k in 0..attempts.size {
-    every j in 0..k { precedes(log, attempts[j], attempts[k]) }
   }
 }
 

@@ -2,7 +2,8 @@
 import ./attempts { Attempt }
 import ./hints as hinting { Hints }
 import ./offenses { held_for, is_allowed, is_fair, is_guilty, wait_between }
-import ./operations { is_in_order, is_whole_call }
+import ./operations { is_whole_call }
+import ./ordering { is_in_order }
 import ./policies { Policy, Span }
 import ./terms { is_first, is_previous, retry_of }
 import ./violations { Finding, Kind, Problem, is_found }

@@ -3,6 +3,7 @@
 import ./attempts { Attempt }
 import ./offenses { repeats_unsafely, retries_permanent_error }
 import ./operations { Operation, is_grouped }
+import ./ordering
 import ./routes
 import ./violations { Finding, Problem, is_found }
 
@@ -39,7 +40,7 @@ fn find_after_permanent(log: [Attempt], grouped: [Operation]) -> List<Finding> {
         }
       }
     } by {
-      operations.earlier_is_before(log, order, k, earlier)
+      ordering.earlier_is_before(log, order, k, earlier)
     }
 
     findings.append(after_permanent_errors(log, order))
@@ -68,7 +69,7 @@ fn find_unsafe(log: [Attempt], works: [List<Size>]) -> List<Finding> {
         }
       }
     } by {
-      operations.earlier_is_before(log, order, k, earlier)
+      ordering.earlier_is_before(log, order, k, earlier)
     }
 
     findings.append(unsafe_repeats(log, order))

@@ -2,7 +2,8 @@
 import ./ancestry { Ancestry, Link, is_traced }
 import ./attempts { Attempt }
 import ./offenses
-import ./operations { Operation, is_grouped, is_in_order }
+import ./operations { Operation, is_grouped }
+import ./ordering { in_order, is_in_order }
 import ./terms {
   are_passed_on_alike, passes_on, same_by_any_route, same_operation, same_operation_within,
   same_request,
@@ -188,14 +189,6 @@ fn split_by_work(
   }
 
   works
-}
-
-fn in_order(log: [Attempt], attempts: [Size]) -> List<Size> {
-  proved require is_whole_work(log, attempts), attempts.all_distinct(at => at)
-  claim is_permutation(result, attempts)
-  claim is_whole_work(log, result) and is_in_order(log, result)
-
-  attempts.sorted_by(at => (log[at].start, log[at].end, at))
 }
 
 fn work_of(log: [Attempt], passes: [Size?], leaders: [Size], at: Size) -> Work {

@@ -163,7 +163,7 @@ spec fn keeps_policy(log: [Attempt], policy: Policy, at: Int) -> Bool {
 }
 
 proof fn call_is_permitted(log: [Attempt], policy: Policy, call: [Size]) {
-  require operations.is_whole_call(log, call), operations.is_in_order(log, call)
+  require operations.is_whole_call(log, call), ordering.is_in_order(log, call)
   require every at in call { keeps_policy(log, policy, at) }
   claim worst_cases.permits(policy, call.size)
 
@@ -173,7 +173,7 @@ proof fn call_is_permitted(log: [Attempt], policy: Policy, call: [Size]) {
 }
 
 proof fn waits_add_up(log: [Attempt], policy: Policy, call: [Size], k: Int) {
-  require operations.is_whole_call(log, call), operations.is_in_order(log, call), 0 <= k < call.size
+  require operations.is_whole_call(log, call), ordering.is_in_order(log, call), 0 <= k < call.size
   require every at in call { keeps_policy(log, policy, at) }
   decreases k
   claim log[call[k]].start.micros() - log[call[0]].start.micros()
@@ -207,7 +207,7 @@ proof fn loads_cover_attempts(
   prove every operation in grouped {
     every at in operation.attempts { tries_of(log, at) == operation.attempts.size }
   } by {
-    operations.size_is_tries(log, operation.attempts, at)
+    operations.size_is_count(log, operation.attempts, other => terms.same_operation(log, at, other))
   }
 }
 

@@ -85,13 +85,6 @@ proof fn filter_is_call(log: [Attempt], links: [Link], attempts: [Size], link: L
   }
 }
 
-// In a list that's in order, the attempts that precede one are those before it.
-pub proof fn earlier_is_before(log: [Attempt], order: [Size], k: Int, earlier: Int) {
-  require is_in_order(log, order), 0 <= k < order.size
-  claim (any j in 0..k { order[j] == earlier })
-    == ((any at in order { at == earlier }) and precedes(log, earlier, order[k]))
-}
-
 // Each attempt of a call has one more before it than the previous one had.
 pub proof fn position_is_retry(log: [Attempt], call: [Size], k: Int) {
   require is_whole_call(log, call), is_in_order(log, call), 0 <= k < call.size
@@ -245,19 +238,6 @@ spec fn joined(calls: [List<Size>]) -> [Size] {
 
   last = calls.last() else return []
   joined(calls[..calls.size - 1]) + last
-}
-
-pub proof fn size_is_tries(log: [Attempt], attempts: [Size], at: Size) {
-  require is_whole_operation(log, attempts), is_in_order(log, attempts), attempts.has(at)
-  claim tries_of(log, at) == attempts.size
-
-  same = range_list(0, log.size).filter(other => same_operation(log, at, other))
-  prove every other in 0..log.size {
-    range_list(0, log.size)[other] == other and same.has(other) == attempts.has(other)
-  }
-
-  pigeonhole(attempts, other => other, same)
-  pigeonhole(same, other => other, attempts)
 }
 
 // If a list has just the attempts that pass a test, once each, its size is how many pass.
