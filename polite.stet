@@ -213,12 +213,14 @@ pub fn audit(log: [Attempt], declared: [Policy], options: Options = Options {}) 
   links = input.link_parents(log)
   ancestries = ancestry.trace_all(links)
   proof ancestry.links_give_tops(log, links, ancestries)
-  grouped = operations.group(log, layers, links, ancestries)
+  operations.Grouping { operations: grouped, leaders } =
+    operations.group(log, layers, links, ancestries)
   attribution.Attribution { requests, orphans } = attribution.attribute(log, ancestries)
   by_client = clients.group(log, layers)
   is_retry = operations.mark_retries(log, grouped)
-  findings =
-    find_problems(log, declared, links, ancestries, grouped, by_client, is_retry, options.tolerance)
+  findings = find_problems(
+    log, declared, links, ancestries, grouped, leaders, by_client, is_retry, options.tolerance,
+  )
   judged = verdicts.judge(log, by_client, is_retry, findings)
   spec found = findings
   flagged = violations.in_log_order(log, findings)
@@ -268,20 +270,21 @@ fn find_problems(
   links: [ancestry.Link],
   ancestries: [ancestry.Ancestry],
   grouped: [operations.Operation],
+  leaders: [Size],
   by_client: [clients.Client],
   is_retry: [Bool],
   tolerance: Span,
 ) -> List<Finding> {
   proved require ancestry.is_traced(log, links, ancestries)
   proved require clients.is_split(log, by_client), clients.has_policies(log, declared, by_client)
-  proved require operations.marks_retries(log, is_retry)
+  proved require operations.marks_retries(log, is_retry), operations.are_leaders(log, leaders)
   proved require operations.is_grouped(log, grouped),
     operations.has_policies(log, declared, grouped)
   claim are_fair(log, declared, tolerance, result)
     and are_complete(log, declared, tolerance, result)
 
   received = hints.find_all(log, grouped, by_client, tolerance)
-  repeated = repeats.find(log, grouped, routes.group(log, links, ancestries, grouped))
+  repeated = repeats.find(log, grouped, routes.group(log, links, ancestries, leaders))
   paced = check_calls(log, declared, grouped, received, tolerance)
   early = hints.ignored(log, received, tolerance)
   late = abandoned.outlived_callers(log, links, ancestries, tolerance)

@@ -28,25 +28,27 @@ pub data Operation {
 // parent is missing.
 type Scope = client(Str) | operation(leader: Size) | parent_id(Str)
 
-pub fn group(
-  log: [Attempt],
-  layers: [Size],
-  links: [Link],
-  ancestries: [Ancestry],
-) -> List<Operation> {
+// An attempt's leader is the attempt that stands for its operation.
+pub data Grouping { operations: List<Operation>, leaders: List<Size> }
+
+pub fn group(log: [Attempt], layers: [Size], links: [Link], ancestries: [Ancestry]) -> Grouping {
   proved require is_traced(log, links, ancestries), numbers_layers(log, layers)
-  claim is_grouped(log, result) and has_callers(log, result)
-  claim every operation in result {
+  claim is_grouped(log, result.operations) and has_callers(log, result.operations)
+  claim every operation in result.operations {
     every at in operation.attempts { operation.layer == layers[at] }
   }
 
-  var operations = gather(log, layers, links, ancestries)
+  claim are_leaders(log, result.leaders)
+
+  order = ancestry.parents_first(ancestries)
+  leaders = find_leaders(log, layers, links, ancestries, order)
+  var operations = gather(log, layers, links, ancestries, order, leaders)
   for edit operation in operations {
     operation.attempts = in_order(log, replace(edit operation.attempts, []))
     operation.calls = calls_of(log, links, operation.attempts)
   }
 
-  operations
+  Grouping { operations, leaders }
 }
 
 // Gives each operation its attempts, which aren't in order yet.
@@ -55,8 +57,11 @@ fn gather(
   layers: [Size],
   links: [Link],
   ancestries: [Ancestry],
+  order: [Size],
+  leaders: [Size],
 ) -> List<Operation> {
-  proved require is_traced(log, links, ancestries), numbers_layers(log, layers)
+  proved require is_led(log, links, ancestries, leaders), are_leaders(log, leaders)
+  proved require is_parents_first(ancestries, order), numbers_layers(log, layers)
   claim every at in 0..log.size {
     any operation in result { operation.attempts.has(at) }
   }
@@ -71,8 +76,6 @@ fn gather(
 
   claim has_callers(log, result)
 
-  order = ancestry.parents_first(ancestries)
-  leaders = find_leaders(log, layers, links, ancestries, order)
   var operations = List<Operation>()
   var led_by = List<Size?>.filled(log.size, none)  // Each leader's operation.
   for k, at in order {
@@ -138,10 +141,7 @@ fn find_leaders(
 ) -> List<Size> {
   proved require is_traced(log, links, ancestries), numbers_layers(log, layers)
   proved require is_parents_first(ancestries, order)
-  claim is_led(log, links, ancestries, result) and every leader in result { leader < log.size }
-  claim every a in 0..log.size {
-    every b in 0..log.size { same_operation(log, a, b) == (result[a] == result[b]) }
-  }
+  claim is_led(log, links, ancestries, result) and are_leaders(log, result)
 
   var leaders = List<Size>.filled_by(log.size, at => at), by_name = Map<(Scope, Size, Str), Size>()
 
@@ -249,6 +249,15 @@ pub spec fn is_grouped(log: [Attempt], grouped: [Operation]) -> Bool {
         and is_in_order(log, operation.attempts)
         and is_split(log, operation.attempts, operation.calls)
     }
+}
+
+// Each attempt's leader is at its operation, and just the attempts at that operation share it.
+pub spec fn are_leaders(log: [Attempt], leaders: [Size]) -> Bool {
+  leaders.size == log.size and every a in 0..log.size {
+    leaders[a] < log.size
+      and same_operation(log, a, leaders[a])
+      and every b in 0..log.size { same_operation(log, a, b) == (leaders[a] == leaders[b]) }
+  }
 }
 
 pub spec fn is_whole_operation(log: [Attempt], attempts: [Size]) -> Bool {

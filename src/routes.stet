@@ -2,7 +2,7 @@
 import ./ancestry { Ancestry, Link, is_traced }
 import ./attempts { Attempt }
 import ./offenses
-import ./operations { Operation, is_grouped }
+import ./operations { are_leaders }
 import ./ordering { in_order, is_in_order }
 import ./terms {
   are_passed_on_alike, passes_on, same_by_any_route, same_operation, same_operation_within,
@@ -21,12 +21,11 @@ pub fn group(
   log: [Attempt],
   links: [Link],
   ancestries: [Ancestry],
-  grouped: [Operation],
+  leaders: [Size],
 ) -> List<List<Size>> {
-  proved require is_traced(log, links, ancestries), is_grouped(log, grouped)
+  proved require is_traced(log, links, ancestries), are_leaders(log, leaders)
   claim are_whole(log, result) and every at in 0..log.size { is_covered(log, result, at) }
 
-  leaders = leaders_of(log, grouped)
   origins = find_origins(log, links, ancestries, leaders)
   passes = count_passes(log, links, ancestries)
   prove every a in 0..log.size {
@@ -51,38 +50,6 @@ pub fn group(
   }
 
   works
-}
-
-// For each attempt, returns the first at its operation.
-fn leaders_of(log: [Attempt], grouped: [Operation]) -> List<Size> {
-  proved require is_grouped(log, grouped)
-  claim are_leaders(log, result)
-
-  var leaders = List<Size>.filled(log.size, 0)
-  for index, operation in grouped {
-    invariant every i in 0..index {
-      every at in grouped[i].attempts { has_leader(log, leaders, at) }
-    }
-
-    spec before = leaders
-    for k, at in operation.attempts {
-      invariant leaders.size == log.size and every i in 0..log.size {
-        leaders[i]
-          == if any j in 0..k { operation.attempts[j] == i } {
-            operation.attempts[0]
-          } else {
-            before[i]
-          }
-      }
-
-      leaders[at] = operation.attempts[0]
-    }
-
-    proof leader_is_given(log, operation.attempts, before, leaders)
-  }
-
-  proof leaders_differ(log, grouped, leaders)
-  leaders
 }
 
 // For each attempt, returns one that stands for its request.

@@ -1,71 +1,5 @@
 part of routes
 
-spec fn are_leaders(log: [Attempt], leaders: [Size]) -> Bool {
-  leaders.size == log.size and every a in 0..log.size {
-    leaders[a] < log.size
-      and same_operation(log, a, leaders[a])
-      and every b in 0..log.size { same_operation(log, a, b) == (leaders[a] == leaders[b]) }
-  }
-}
-
-spec fn has_leader(log: [Attempt], leaders: [Size], at: Int) -> Bool {
-  leaders.size == log.size
-    and 0 <= at < log.size
-    and leaders[at] < log.size
-    and same_operation(log, at, leaders[at])
-    and every other in 0..log.size {
-      if same_operation(log, at, other) { leaders[other] == leaders[at] }
-    }
-}
-
-proof fn leader_is_given(log: [Attempt], attempts: [Size], before: [Size], leaders: [Size]) {
-  require operations.is_whole_operation(log, attempts),
-    before.size == log.size,
-    leaders.size == log.size
-  require every at in 0..log.size {
-    leaders[at] == if attempts.has(at) { attempts[0] } else { before[at] }
-  }
-
-  claim every at in 0..log.size {
-    if attempts.has(at) or has_leader(log, before, at) { has_leader(log, leaders, at) }
-  }
-
-  prove every a in 0..log.size {
-    every b in 0..log.size { same_operation(log, a, b) == same_operation(log, b, a) }
-  } by {
-    is_symmetric(log, a, b, log.size)
-  }
-}
-
-proof fn is_symmetric(log: [Attempt], a: Int, b: Int, most: Int) {
-  decreases most
-  claim same_operation_within(log, a, b, most) == same_operation_within(log, b, a, most)
-
-  if most > 0
-      and terms.parent_of(log, a) is some(above_a)
-      and terms.parent_of(log, b) is some(above_b) {
-    is_symmetric(log, above_a, above_b, most - 1)
-  }
-}
-
-proof fn leaders_differ(log: [Attempt], grouped: [Operation], leaders: [Size]) {
-  require is_grouped(log, grouped),
-    leaders.size == log.size,
-    every at in 0..log.size { has_leader(log, leaders, at) }
-  claim are_leaders(log, leaders)
-
-  prove every a in 0..log.size {
-    every b in 0..log.size {
-      if leaders[a] == leaders[b] { same_operation(log, a, b) }
-    }
-  } by {
-    is_symmetric(log, b, leaders[b], log.size)
-    if grouped.first_where(operation => operation.attempts.has(a)) is some(operation) {
-      prove operation.attempts.has(leaders[a])
-    }
-  }
-}
-
 proof fn filter_is_work(
   log: [Attempt],
   passes: [Size?],
