@@ -1,156 +1,71 @@
-// Works out which hints an operation or a client had heard when each of its attempts started.
+// Follows a run of attempts, and works out which of their hints each had heard when it started.
+// hints.stet says what those hints mean for it.
 import ./attempts { Attempt }
-import ./clients { Client }
-import ./offenses { pause_end, was_known_for, was_sent_away }
-import ./operations { Operation, is_grouped }
-import ./ordering { in_order, is_in_order }
+import ./offenses { pause_end, was_known_for }
+import ./ordering { is_in_order }
 import ./policies { Span }
-import ./terms { same_operation }
 
 part proofs/hearing
 
 // The hint of each kind that ends last, given as the attempt that got it.
 pub data Heard {
-  any_server: Size? = none,
-  no_server: Size? = none,    // Of the attempts that name no server.
-  same_server: Size? = none,  // Of those that name this attempt's server.
+  any_server: Size?,
+  no_server: Size?,    // Of the attempts that name no server.
+  same_server: Size?,  // Of those that name this attempt's server.
 }
 
-pub fn by_operation(log: [Attempt], grouped: [Operation]) -> List<Heard> {
-  proved require is_grouped(log, grouped)
-  claim result.size == log.size and every at in 0..log.size {
-    has_heard(log, 0s, at, result[at], from => same_operation(log, at, from))
-  }
+// A hint arrives when its attempt ends. It's heard once it has been known for at least `notice`,
+// and until then it's pending. Attempts can overlap, so several may be pending at once.
+pub type Listener { pub readonly notice: Span, pending: Heap<Size>, heard: Strongest }
 
-  var heard = List.filled(log.size, Heard {})
-  for index, operation in grouped {
-    invariant every i in 0..index {
-      every at in grouped[i].attempts {
-        has_heard(log, 0s, at, heard[at], from => same_operation(log, at, from))
-      }
-    }
-
-    listen(log, operation.attempts, 0s, edit heard)
-    prove every at in operation.attempts {
-      has_heard(log, 0s, at, heard[at], from => same_operation(log, at, from))
-    } by {
-      prove every from in 0..log.size {
-        is_among(operation.attempts, from) == same_operation(log, at, from)
-      }
-    }
-  }
-
-  heard
+pub fn Listener.new(notice: Span) -> Listener {
+  Listener { notice, pending: Heap(), heard: Strongest {} }
 }
 
-// For each attempt, what its client had heard, and what it had known for at least the tolerance.
-pub data HeardByClient { arrived: List<Heard>, settled: List<Heard> }
+// Returns what the attempt at `order[k]` had heard from the others. Call it for each `k` in turn.
+pub fn Listener.hear(edit self, log: [Attempt], order: [Size], k: Size) -> Heard {
+  proved require is_in_order(log, order), k < order.size, every at in order { at < log.size }
+  proved require @has_reached(log, order, k)
+  claim @has_reached(log, order, k + 1) and @notice == old @notice
+  claim has_heard(log, @notice, order[k], result, from => is_among(order, from))
 
-pub fn by_client(log: [Attempt], everyone: [Client], tolerance: Span) -> HeardByClient {
-  proved require clients.is_split(log, everyone)
-  claim result.arrived.size == log.size and result.settled.size == log.size
-  claim every at in 0..log.size {
-    has_heard_server(log, 0s, at, result.arrived[at])
-      and has_heard_server(log, tolerance, at, result.settled[at])
+  at = order[k]
+  while @pending.peek() is some(from) and log[at].start - log[from].end >= @notice {
+    decreases @pending.size
+    invariant is_tracked(log, order, k, @pending.items(), @heard.hints) and @heard.sums_up(log)
+    invariant is_heap(@pending.items(), (a, b) => log[a].end < log[b].end)
+    invariant every other in @heard.hints { log[at].start - log[other].end >= @notice }
+
+    @heard.add(log, from)
+    @pending.pop((a, b) => log[a].end < log[b].end)
   }
 
-  var arrived = List.filled(log.size, Heard {}), settled = List.filled(log.size, Heard {})
-  for index, client in everyone {
-    invariant every at in 0..log.size {
-      if log[at].server is none {
-        arrived[at].same_server is none and settled[at].same_server is none
-      }
-    }
+  proof first_ends_first(log, @pending.items())
 
-    invariant every i in 0..index {
-      every at in everyone[i].attempts {
-        has_heard_server(log, 0s, at, arrived[at])
-          and has_heard_server(log, tolerance, at, settled[at])
-      }
-    }
-
-    // Only a named server's hints reach a client's other work, so the rest needn't be sorted.
-    named = client.attempts.filter(at => log[at].server is not none)
-    order = in_order(log, named)
-    listen(log, order, 0s, edit arrived)
-    listen(log, order, tolerance, edit settled)
-    prove every at in client.attempts {
-      has_heard_server(log, 0s, at, arrived[at])
-        and has_heard_server(log, tolerance, at, settled[at])
-    } by {
-      prove every from in 0..log.size {
-        is_among(order, from) == (terms.same_client(log, at, from) and log[from].server is not none)
-      }
-    }
+  // The rest haven't been known for long enough.
+  prove every from in @pending.items() { log[at].start - log[from].end < @notice }
+  prove every from in 0..log.size {
+    is_among(@heard.hints, from)
+      == (is_among(order, from) and was_known_for(log, @notice, at, from))
+  } by {
+    ordering.earlier_is_before(log, order, k, from)
   }
 
-  HeardByClient { arrived, settled }
+  if log[at].retry_after is not none { @pending.push(at, (a, b) => log[a].end < log[b].end) }
+  @heard.for_attempt(log[at])
 }
 
-// Fills in what each of these attempts had heard from the others, at least `notice` before it
-// started.
-fn listen(log: [Attempt], order: [Size], notice: Span, edit heard: [Heard]) {
-  proved require is_in_order(log, order),
-    heard.size == log.size,
-    every at in order { at < log.size }
-  claim every at in 0..log.size {
-    if order.has(at) {
-      has_heard(log, notice, at, heard[at], from => is_among(order, from))
-    } else {
-      heard[at] == (old heard)[at]
-    }
-  }
-
-  // Attempts can overlap, and a hint only arrives when its attempt ends.
-  var on_the_way = Heap<Size>(), arrived = Arrived {}
-  spec var landed: List<Size> = []  // For the proof: all the hints that have arrived.
-  for k, at in order {
-    // The attempts so far have their final answers.
-    invariant every j in 0..k {
-      has_heard(log, notice, order[j], heard[order[j]], from => is_among(order, from))
-    }
-
-    invariant is_tracked(log, order, k, on_the_way.items(), landed) and arrived.sums_up(log, landed)
-    invariant is_heap(on_the_way.items(), (a, b) => log[a].end < log[b].end)
-    invariant every from in landed { k > 0 and log[order[k - 1]].start - log[from].end >= notice }
-
-    while on_the_way.peek() is some(from) and log[at].start - log[from].end >= notice {
-      decreases on_the_way.size
-      invariant is_tracked(log, order, k, on_the_way.items(), landed)
-        and arrived.sums_up(log, landed)
-      invariant every other in landed { log[at].start - log[other].end >= notice }
-
-      arrived.add(log, from, proof_only(landed))
-      spec landed = landed + [from]
-      on_the_way.pop((a, b) => log[a].end < log[b].end)
-    }
-
-    proof first_ends_first(log, on_the_way.items())
-
-    // The rest haven't arrived in time.
-    prove every from in on_the_way.items() { log[at].start - log[from].end < notice }
-    prove every from in 0..log.size {
-      is_among(landed, from) == (is_among(order, from) and was_known_for(log, notice, at, from))
-    } by {
-      ordering.earlier_is_before(log, order, k, from)
-    }
-
-    heard[at] = arrived.heard_by(log[at])
-    prove has_heard(log, notice, at, heard[at], from => is_among(order, from))
-    if log[at].retry_after is not none { on_the_way.push(at, (a, b) => log[a].end < log[b].end) }
-  }
-}
-
-// The hints that end last, of those that have arrived so far.
-type Arrived {
+// Of the hints that have been added, those that end last.
+type Strongest {
   any_server: Size? = none,
   no_server: Size? = none,
   by_server: Map<Text, Size> = Map(),
+  hints: ProofOnly<List<Size>> = proof_only([]),  // All that have been added.
 }
 
-fn Arrived.add(edit self, log: [Attempt], from: Size, landed: ProofOnly<List<Size>>) {
-  proved require @sums_up(log, landed), from < log.size
-  claim @sums_up(log, landed + [from])
+fn Strongest.add(edit self, log: [Attempt], from: Size) {
+  proved require @sums_up(log), from < log.size
+  claim @sums_up(log) and @hints == old @hints + [from]
 
   if outlasts(log, from, @any_server) { @any_server = from }
   if log[from].server is some(server) {
@@ -158,9 +73,11 @@ fn Arrived.add(edit self, log: [Attempt], from: Size, landed: ProofOnly<List<Siz
   } else if outlasts(log, from, @no_server) {
     @no_server = from
   }
+
+  @hints = proof_only(@hints + [from])
 }
 
-fn Arrived.heard_by(self, attempt: Attempt) -> Heard {
+fn Strongest.for_attempt(self, attempt: Attempt) -> Heard {
   same_server = if attempt.server is some(server) { @by_server.get(server) } else { none }
   Heard { any_server: @any_server, no_server: @no_server, same_server }
 }
@@ -211,10 +128,4 @@ pub spec fn has_heard(
         and log[at].server is not none
         and log[from].server == log[at].server
     })
-}
-
-pub spec fn has_heard_server(log: [Attempt], notice: Span, at: Int, heard: Heard) -> Bool {
-  is_strongest(log, heard.same_server, from => {
-    was_sent_away(log, at, from) and was_known_for(log, notice, at, from)
-  })
 }

@@ -1,21 +1,29 @@
 part of hearing
 
-spec fn is_among(attempts: [Size], at: Int) -> Bool {
+pub spec fn is_among(attempts: [Size], at: Int) -> Bool {
   any other in attempts { other == at }
 }
 
-// It has the last to end of these hints, of each kind.
-spec fn Arrived.sums_up(self, log: [Attempt], landed: [Size]) -> Bool {
-  is_strongest(log, @any_server, from => is_among(landed, from))
+// It has been through the first `k` attempts, and has heard nothing that the last of them couldn't.
+pub spec fn Listener.has_reached(self, log: [Attempt], order: [Size], k: Int) -> Bool {
+  is_tracked(log, order, k, @pending.items(), @heard.hints)
+    and @heard.sums_up(log)
+    and is_heap(@pending.items(), (a, b) => log[a].end < log[b].end)
+    and every from in @heard.hints { k > 0 and log[order[k - 1]].start - log[from].end >= @notice }
+}
+
+// It has the last to end of its hints, of each kind.
+spec fn Strongest.sums_up(self, log: [Attempt]) -> Bool {
+  is_strongest(log, @any_server, from => is_among(@hints, from))
     and is_strongest(
       log,
       @no_server,
-      from => is_among(landed, from) and log.get(from)?.server is none,
+      from => is_among(@hints, from) and log.get(from)?.server is none,
     )
     and (every server, best in @by_server {
-      best < log.size and landed.has(best) and log[best].server == server
+      best < log.size and @hints.has(best) and log[best].server == server
     })
-    and every from in landed {
+    and every from in @hints {
       from < log.size
         and if log[from].server is some(server) {
           @by_server.get(server) is some(best) and pause_end(log[from]) <= pause_end(log[best])
@@ -23,18 +31,12 @@ spec fn Arrived.sums_up(self, log: [Attempt], landed: [Size]) -> Bool {
     }
 }
 
-// The hints in the first `k` attempts are just those that are on their way or have landed.
-spec fn is_tracked(
-  log: [Attempt],
-  order: [Size],
-  k: Int,
-  on_the_way: [Size],
-  landed: [Size],
-) -> Bool {
-  (every from in on_the_way { is_asker(log, order, k, from) })
-    and (every from in landed { is_asker(log, order, k, from) })
+// The hints in the first `k` attempts are just those that are pending or have been heard.
+spec fn is_tracked(log: [Attempt], order: [Size], k: Int, pending: [Size], heard: [Size]) -> Bool {
+  (every from in pending { is_asker(log, order, k, from) })
+    and (every from in heard { is_asker(log, order, k, from) })
     and every j in 0..k {
-      log[order[j]].retry_after is none or on_the_way.has(order[j]) or landed.has(order[j])
+      log[order[j]].retry_after is none or pending.has(order[j]) or heard.has(order[j])
     }
 }
 
