@@ -18,6 +18,11 @@ import ./src/operations
 import ./src/ordering
 import ./src/pacing
 import ./src/policies
+import ./src/promises {
+  accepts_timely_hedges, adds_hedging, are_accurate, are_complete, are_fair, blames_only_unwelcome,
+  fits_worst_cases, flags_exactly, flags_no_others, has_violation, is_accused, keeps_policies,
+  keeps_policy, was_unwelcome,
+}
 import ./src/ranges
 import ./src/reading
 import ./src/repeats
@@ -285,46 +290,11 @@ fn find_problems(
 
   received = hints.find_all(log, grouped, by_client, tolerance)
   repeated = repeats.find(log, grouped, routes.group(log, links, ancestries, leaders))
-  paced = check_calls(log, declared, grouped, received, tolerance)
+  paced = pacing.check_calls(log, declared, grouped, received, tolerance)
   early = hints.ignored(log, received, tolerance)
   late = abandoned.outlived_callers(log, links, ancestries, tolerance)
   overspent = budgets.overspent(log, declared, by_client, is_retry)
   repeated + paced + early + late + overspent  // An attempt's violations keep this order.
-}
-
-fn check_calls(
-  log: [Attempt],
-  declared: [Policy],
-  grouped: [operations.Operation],
-  received: [hints.Hints],
-  tolerance: Span,
-) -> List<Finding> {
-  proved require operations.is_grouped(log, grouped),
-    operations.has_policies(log, declared, grouped)
-  proved require hints.are_strongest(log, tolerance, received)
-  claim every at in 0..log.size { is_paced(log, declared, tolerance, result, at) }
-  claim are_fair(log, declared, tolerance, result)
-
-  schedules = declared.map(policy => waits.Schedule(policy))
-  var findings = List<Finding>()
-  for index, operation in grouped {
-    invariant every i in 0..index {
-      every at in grouped[i].attempts { is_paced(log, declared, tolerance, findings, at) }
-    }
-
-    policy = declared[operation.layer]
-    schedule = schedules[operation.layer]
-    for number, call in operation.calls {
-      invariant are_fair(log, declared, tolerance, findings)
-      invariant every i in 0..number {
-        every at in operation.calls[i] { is_paced(log, declared, tolerance, findings, at) }
-      }
-
-      findings.append(pacing.check_call(log, received, call, policy, schedule, tolerance))
-    }
-  }
-
-  findings
 }
 
 // Returns the waits that a policy allows before a retry. Retry 1 is a call's second attempt.
@@ -361,118 +331,3 @@ pub fn parse_log(text: Str) -> List<Attempt> fails BadLine { reading.parse_log(t
 
 // Reads a JSON array of policies. Each length of time has to be a whole number of microseconds.
 pub fn parse_policies(text: Str) -> List<Policy> fails json.Error { reading.parse_policies(text) }
-
-spec fn flags_exactly(
-  log: [Attempt],
-  declared: [Policy],
-  tolerance: Span,
-  flagged: [Violation],
-) -> Bool {
-  every at, attempt in log {
-    policy_of(declared, attempt) is some(policy) and every kind: Kind {
-      is_flagged(flagged, attempt, kind) == is_guilty(log, policy, tolerance, at, kind)
-    }
-  }
-}
-
-spec fn are_accurate(
-  log: [Attempt],
-  declared: [Policy],
-  tolerance: Span,
-  flagged: [Violation],
-) -> Bool {
-  every violation in flagged {
-    any at, attempt in log {
-      is_about(violation, attempt)
-        and policy_of(declared, attempt) is some(policy)
-        and is_accurate(log, policy, tolerance, at, violation.problem)
-    }
-  }
-}
-
-// The hint went to the attempt's client from its server, had been known for at least the tolerance,
-// and had more than the tolerance to run.
-spec fn was_unwelcome(log: [Attempt], tolerance: Span, at: Int, earlier: Int) -> Bool {
-  offenses.was_sent_away(log, at, earlier)
-    and log[earlier].retry_after is some(pause)
-    and log[earlier].end.micros() + tolerance.micros() <= log[at].start.micros()
-    and log[at].start.micros() + tolerance.micros() < log[earlier].end.micros() + pause.micros()
-}
-
-spec fn blames_only_unwelcome(log: [Attempt], tolerance: Span, flagged: [Violation]) -> Bool {
-  every violation in flagged {
-    every at, attempt in log {
-      every earlier, asker in log {
-        if is_about(violation, attempt)
-            and violation.problem is :ignored_hint(id, _)
-            and id == asker.id {
-          terms.same_operation(log, at, earlier) or was_unwelcome(log, tolerance, at, earlier)
-        }
-      }
-    }
-  }
-}
-
-spec fn accepts_timely_hedges(
-  log: [Attempt],
-  declared: [Policy],
-  tolerance: Span,
-  flagged: [Violation],
-) -> Bool {
-  every at, attempt in log {
-    every previous, hedged in log {
-      if is_previous(log, at, previous)
-          and attempt.start < hedged.end
-          and policy_of(declared, attempt)?.hedge_after is some(least)
-          and attempt.start.micros() + tolerance.micros()
-            >= hedged.start.micros() + least.micros() {
-        not is_flagged(flagged, attempt, :short_wait)
-          and not is_flagged(flagged, attempt, :long_wait)
-          and not is_flagged(flagged, attempt, :early_hedge)
-      }
-    }
-  }
-}
-
-// Each policy is the same, or has gained a `hedge_after`.
-spec fn adds_hedging(plain: [Policy], hedging: [Policy]) -> Bool {
-  plain.size == hedging.size and every index, policy in hedging {
-    plain[index] == policy or plain[index] == Policy { ..policy, hedge_after: none }
-  }
-}
-
-spec fn flags_no_others(log: [Attempt], before: [Violation], after: [Violation]) -> Bool {
-  every at in 0..log.size {
-    if has_violation(log, after, at) { has_violation(log, before, at) }
-  }
-}
-
-spec fn has_violation(log: [Attempt], flagged: [Violation], at: Int) -> Bool {
-  log.get(at) is some(attempt) and any violation in flagged { is_about(violation, attempt) }
-}
-
-spec fn is_accused(flagged: [Violation], verdict: Verdict) -> Bool {
-  any violation in flagged {
-    violation.layer == verdict.layer and violation.client == verdict.client
-  }
-}
-
-// Nobody went past a limit or a deadline, waited too little or hedged too soon.
-spec fn keeps_policies(log: [Attempt], flagged: [Violation]) -> Bool {
-  every attempt in log {
-    not is_flagged(flagged, attempt, :limit)
-      and not is_flagged(flagged, attempt, :deadline)
-      and not is_flagged(flagged, attempt, :short_wait)
-      and not is_flagged(flagged, attempt, :early_hedge)
-  }
-}
-
-spec fn fits_worst_cases(log: [Attempt], loads: [LayerLoad]) -> Bool {
-  every at, attempt in log {
-    if has_request(log, at) {
-      (any load in loads { load.layer == attempt.layer }) and every load in loads {
-        if load.layer == attempt.layer { worst_cases.allows(load.worst_case, tries_of(log, at)) }
-      }
-    }
-  }
-}

@@ -1,15 +1,51 @@
-// Checks one call against its policy: how many attempts it made, its waits, hedges and deadline.
+// Checks each call against its policy: how many attempts it made, its waits, hedges and deadline.
 import ./attempts { Attempt }
 import ./hints as hinting { Hints }
 import ./offenses { held_for, is_allowed, is_fair, is_guilty, wait_between }
-import ./operations { is_whole_call }
+import ./operations { Operation, is_whole_call }
 import ./ordering { is_in_order }
 import ./policies { Policy, Span }
-import ./terms { is_first, is_previous, retry_of }
+import ./promises { are_fair }
+import ./terms { is_first, is_previous, policy_of, retry_of }
 import ./violations { Finding, Kind, Problem, is_found }
 import ./waits { Schedule, WaitRange }
 
-pub fn check_call(
+pub fn check_calls(
+  log: [Attempt],
+  declared: [Policy],
+  grouped: [Operation],
+  hints: [Hints],
+  tolerance: Span,
+) -> List<Finding> {
+  proved require operations.is_grouped(log, grouped),
+    operations.has_policies(log, declared, grouped)
+  proved require hinting.are_strongest(log, tolerance, hints)
+  claim every at in 0..log.size { is_paced(log, declared, tolerance, result, at) }
+  claim are_fair(log, declared, tolerance, result)
+
+  schedules = declared.map(policy => Schedule(policy))
+  var findings = List<Finding>()
+  for index, operation in grouped {
+    invariant every i in 0..index {
+      every at in grouped[i].attempts { is_paced(log, declared, tolerance, findings, at) }
+    }
+
+    policy = declared[operation.layer]
+    schedule = schedules[operation.layer]
+    for number, call in operation.calls {
+      invariant are_fair(log, declared, tolerance, findings)
+      invariant every i in 0..number {
+        every at in operation.calls[i] { is_paced(log, declared, tolerance, findings, at) }
+      }
+
+      findings.append(check_call(log, hints, call, policy, schedule, tolerance))
+    }
+  }
+
+  findings
+}
+
+fn check_call(
   log: [Attempt],
   hints: [Hints],
   call: [Size],
@@ -109,6 +145,18 @@ fn wait_problem(waited: Duration, allowed: WaitRange, tolerance: Span) -> Proble
 fn deadline_problem(policy: Policy, elapsed: Duration, tolerance: Span) -> Problem? {
   overrun = elapsed - try policy.deadline
   if overrun > tolerance { :past_deadline(overrun) } else { none }
+}
+
+pub spec fn is_paced(
+  log: [Attempt],
+  declared: [Policy],
+  tolerance: Span,
+  findings: [Finding],
+  at: Int,
+) -> Bool {
+  log.get(at) is some(attempt)
+    and policy_of(declared, attempt) is some(policy)
+    and has_pacing_found(log, policy, tolerance, findings, at)
 }
 
 pub spec fn has_pacing_found(

@@ -1,41 +1,5 @@
 part of polite
 
-spec fn are_fair(log: [Attempt], declared: [Policy], tolerance: Span, findings: [Finding]) -> Bool {
-  every found in findings {
-    found.at < log.size
-      and policy_of(declared, log[found.at]) is some(policy)
-      and is_fair(log, policy, tolerance, found)
-  }
-}
-
-spec fn are_complete(
-  log: [Attempt],
-  declared: [Policy],
-  tolerance: Span,
-  findings: [Finding],
-) -> Bool {
-  every at, attempt in log {
-    every kind: Kind {
-      if policy_of(declared, attempt) is some(policy)
-          and is_guilty(log, policy, tolerance, at, kind) {
-        is_found(findings, at, kind)
-      }
-    }
-  }
-}
-
-spec fn is_paced(
-  log: [Attempt],
-  declared: [Policy],
-  tolerance: Span,
-  findings: [Finding],
-  at: Int,
-) -> Bool {
-  log.get(at) is some(attempt)
-    and policy_of(declared, attempt) is some(policy)
-    and pacing.has_pacing_found(log, policy, tolerance, findings, at)
-}
-
 proof fn fair_waits_are_accepted(
   log: [Attempt],
   declared: [Policy],
@@ -151,15 +115,6 @@ proof fn operations_are_permitted(
       call_is_permitted(log, policy, call)
     }
   }
-}
-
-spec fn keeps_policy(log: [Attempt], policy: Policy, at: Int) -> Bool {
-  log.get(at) is some(attempt)
-    and attempt.start <= attempt.end
-    and not is_guilty(log, policy, 0s, at, :limit)
-    and not is_guilty(log, policy, 0s, at, :deadline)
-    and not is_guilty(log, policy, 0s, at, :short_wait)
-    and not is_guilty(log, policy, 0s, at, :early_hedge)
 }
 
 proof fn call_is_permitted(log: [Attempt], policy: Policy, call: [Size]) {
