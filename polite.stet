@@ -3,37 +3,27 @@
 pub module
 
 import json
-import ./src/abandoned
-import ./src/ancestry
 import ./src/attempts
 import ./src/attribution
-import ./src/budgets
-import ./src/clients
-import ./src/hints
+import ./src/checks
 import ./src/input
 import ./src/lockstep
 import ./src/multiplication
-import ./src/offenses { is_accurate, is_fair, is_guilty, repeats_unsafely, retries_permanent_error }
-import ./src/operations
-import ./src/ordering
-import ./src/pacing
+import ./src/offenses { repeats_unsafely, retries_permanent_error }
 import ./src/policies
 import ./src/promises {
-  accepts_timely_hedges, adds_hedging, are_accurate, are_complete, are_fair, blames_only_unwelcome,
-  fits_worst_cases, flags_exactly, flags_no_others, has_violation, is_accused, keeps_policies,
-  keeps_policy, was_unwelcome,
+  accepts_timely_hedges, adds_hedging, are_accurate, blames_only_unwelcome, fits_worst_cases,
+  flags_exactly, flags_no_others, has_violation, is_accused, keeps_policies, was_unwelcome,
 }
 import ./src/ranges
 import ./src/reading
-import ./src/repeats
 import ./src/routes
-import ./src/terms { has_request, is_previous, policy_of, retry_of, tries_of }
+import ./src/structure { Structure }
+import ./src/terms { is_previous, policy_of, retry_of }
 import ./src/verdicts
-import ./src/violations { Finding, Kind, is_about, is_flagged, is_found }
+import ./src/violations { is_flagged }
 import ./src/waits
 import ./src/worst_cases
-
-part src/proofs/audit
 
 pub type Attempt = attempts.Attempt
 pub type Outcome = attempts.Outcome
@@ -213,36 +203,28 @@ pub fn audit(log: [Attempt], declared: [Policy], options: Options = Options {}) 
     accepts_timely_hedges(log, declared, options.tolerance, result.violations)
   }
 
-  input.check_times(log)
-  layers = input.find_layers(log, declared)
-  links = input.link_parents(log)
-  ancestries = ancestry.trace_all(links)
-  proof ancestry.links_give_tops(log, links, ancestries)
-  operations.Grouping { operations: grouped, leaders } =
-    operations.group(log, layers, links, ancestries)
-  attribution.Attribution { requests, orphans } = attribution.attribute(log, ancestries)
-  by_client = clients.group(log, layers)
-  is_retry = operations.mark_retries(log, grouped)
-  findings = find_problems(
-    log, declared, links, ancestries, grouped, leaders, by_client, is_retry, options.tolerance,
-  )
-  judged = verdicts.judge(log, by_client, is_retry, findings)
+  shape = Structure(log, declared)
+  attribution.Attribution { requests, orphans } = attribution.attribute(log, shape.ancestries)
+  findings = checks.find_problems(log, declared, shape, options.tolerance)
+  judged = verdicts.judge(log, shape.by_client, shape.is_retry, findings)
   spec found = findings
   flagged = violations.in_log_order(log, findings)
-  proof verdicts_match_violations(log, found, flagged, judged)
-  proof routes.passing_on_keeps_work(log, links, ancestries)
-  proof fair_waits_are_accepted(log, declared, grouped, options.tolerance, flagged)
-  proof timely_hedges_are_accepted(log, declared, grouped, options.tolerance, flagged)
-  loads = multiplication.measure(grouped, declared)
+  proof promises.verdicts_match_violations(log, found, flagged, judged)
+  proof routes.passing_on_keeps_work(log, shape.links, shape.ancestries)
+  proof promises.fair_waits_are_accepted(log, declared, shape.grouped, options.tolerance, flagged)
+  proof promises.timely_hedges_are_accepted(
+    log, declared, shape.grouped, options.tolerance, flagged,
+  )
+  loads = multiplication.measure(shape.grouped, declared)
   proof if options.tolerance == 0s and keeps_policies(log, flagged) {
-    operations_are_permitted(log, declared, grouped, flagged)
-    loads_cover_attempts(log, declared, grouped, loads)
+    promises.operations_are_permitted(log, declared, shape.grouped, flagged)
+    promises.loads_cover_attempts(log, declared, shape.grouped, loads)
   }
 
   Report {
     violations: flagged,
     layers: loads,
-    in_step: lockstep.find(log, grouped, declared, options.step_window, options.step_clients),
+    in_step: lockstep.find(log, shape.grouped, declared, options.step_window, options.step_clients),
     requests,
     orphans,
     clients: judged,
@@ -265,36 +247,8 @@ pub proof fn hedging_accuses_nobody(
 
   if (some(audit(log, plain, options).violations) catch _ { none }) is some(before)
       and (some(audit(log, hedging, options).violations) catch _ { none }) is some(after) {
-    hedging_flags_no_others(log, plain, hedging, options.tolerance, before, after)
+    promises.hedging_flags_no_others(log, plain, hedging, options.tolerance, before, after)
   }
-}
-
-fn find_problems(
-  log: [Attempt],
-  declared: [Policy],
-  links: [ancestry.Link],
-  ancestries: [ancestry.Ancestry],
-  grouped: [operations.Operation],
-  leaders: [Size],
-  by_client: [clients.Client],
-  is_retry: [Bool],
-  tolerance: Span,
-) -> List<Finding> {
-  proved require ancestry.is_traced(log, links, ancestries)
-  proved require clients.is_split(log, by_client), clients.has_policies(log, declared, by_client)
-  proved require operations.marks_retries(log, is_retry), operations.are_leaders(log, leaders)
-  proved require operations.is_grouped(log, grouped),
-    operations.has_policies(log, declared, grouped)
-  claim are_fair(log, declared, tolerance, result)
-    and are_complete(log, declared, tolerance, result)
-
-  received = hints.find_all(log, grouped, by_client, tolerance)
-  repeated = repeats.find(log, grouped, routes.group(log, links, ancestries, leaders))
-  paced = pacing.check_calls(log, declared, grouped, received, tolerance)
-  early = hints.ignored(log, received, tolerance)
-  late = abandoned.outlived_callers(log, links, ancestries, tolerance)
-  overspent = budgets.overspent(log, declared, by_client, is_retry)
-  repeated + paced + early + late + overspent  // An attempt's violations keep this order.
 }
 
 // Returns the waits that a policy allows before a retry. Retry 1 is a call's second attempt.

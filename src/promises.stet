@@ -1,13 +1,19 @@
 // What the claims on `audit` say of a whole log's findings, violations and loads. Only claims use
 // these, and they share no code with the audit.
 import ./attempts { Attempt }
+import ./input
 import ./multiplication { LayerLoad }
 import ./offenses { is_accurate, is_fair, is_guilty }
+import ./operations
+import ./ordering
 import ./policies { Policy, Span }
-import ./terms { has_request, is_previous, policy_of, tries_of }
+import ./ranges
+import ./terms { has_request, is_previous, policy_of, retry_of, tries_of }
 import ./verdicts { Verdict }
 import ./violations { Finding, Kind, Violation, is_about, is_flagged, is_found }
 import ./worst_cases
+
+part proofs/promises
 
 pub spec fn are_fair(
   log: [Attempt],
@@ -144,7 +150,7 @@ pub spec fn keeps_policies(log: [Attempt], flagged: [Violation]) -> Bool {
 }
 
 // The same of one attempt, by what the log shows and not by what was flagged.
-pub spec fn keeps_policy(log: [Attempt], policy: Policy, at: Int) -> Bool {
+spec fn keeps_policy(log: [Attempt], policy: Policy, at: Int) -> Bool {
   log.get(at) is some(attempt)
     and attempt.start <= attempt.end
     and not is_guilty(log, policy, 0s, at, :limit)

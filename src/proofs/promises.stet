@@ -1,6 +1,6 @@
-part of polite
+part of promises
 
-proof fn fair_waits_are_accepted(
+pub proof fn fair_waits_are_accepted(
   log: [Attempt],
   declared: [Policy],
   grouped: [operations.Operation],
@@ -27,7 +27,7 @@ proof fn fair_waits_are_accepted(
   }
 }
 
-proof fn timely_hedges_are_accepted(
+pub proof fn timely_hedges_are_accepted(
   log: [Attempt],
   declared: [Policy],
   grouped: [operations.Operation],
@@ -50,7 +50,7 @@ proof fn timely_hedges_are_accepted(
   }
 }
 
-proof fn hedging_flags_no_others(
+pub proof fn hedging_flags_no_others(
   log: [Attempt],
   plain: [Policy],
   hedging: [Policy],
@@ -91,7 +91,7 @@ proof fn guilt_is_not_new(
 }
 
 // Rule 6 rests on this. Each call keeps to its own policy, and has a parent of its own.
-proof fn operations_are_permitted(
+pub proof fn operations_are_permitted(
   log: [Attempt],
   declared: [Policy],
   grouped: [operations.Operation],
@@ -143,7 +143,7 @@ proof fn waits_add_up(log: [Attempt], policy: Policy, call: [Size], k: Int) {
   }
 }
 
-proof fn loads_cover_attempts(
+pub proof fn loads_cover_attempts(
   log: [Attempt],
   declared: [Policy],
   grouped: [operations.Operation],
@@ -166,7 +166,7 @@ proof fn loads_cover_attempts(
   }
 }
 
-proof fn verdicts_match_violations(
+pub proof fn verdicts_match_violations(
   log: [Attempt],
   findings: [Finding],
   flagged: [Violation],
