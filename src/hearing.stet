@@ -23,7 +23,7 @@ pub fn Listener.new(notice: Span) -> Listener {
 }
 
 // Returns what the attempt at `order[k]` had heard from the others. Call it for each `k` in turn.
-pub fn Listener.hear(edit self, log: [Attempt], order: [Size], k: Size) -> Heard {
+pub inline fn Listener.hear(edit self, log: [Attempt], order: [Size], k: Size) -> Heard {
   proved require is_in_order(log, order), k < order.size, every at in order { at < log.size }
   proved require @has_reached(log, order, k)
   claim @has_reached(log, order, k + 1) and @notice == old @notice
@@ -69,7 +69,8 @@ fn Strongest.add(edit self, log: [Attempt], from: Size) {
 
   if outlasts(log, from, @any_server) { @any_server = from }
   if log[from].server is some(server) {
-    if outlasts(log, from, @by_server.get(server)) { @by_server[server] = from }
+    edit best = @by_server.get_or_insert(server, from)
+    if outlasts(log, from, best) { best = from }
   } else if outlasts(log, from, @no_server) {
     @no_server = from
   }

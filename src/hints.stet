@@ -9,7 +9,7 @@ import ./offenses {
   binds, has_hint, ignores_hint, lengthens, pause_end, was_known_for, was_sent_away,
 }
 import ./operations { Operation, is_grouped }
-import ./ordering { in_order }
+import ./ordering { in_order, is_in_order }
 import ./policies { Span }
 import ./terms { same_client, same_operation }
 import ./violations { Finding, is_found }
@@ -31,10 +31,10 @@ pub fn find_all(
   claim are_strongest(log, tolerance, result)
 
   own = from_operation(log, grouped)
-  others = from_server(log, by_client, tolerance)
+  server = from_server(log, by_client, tolerance)
   List.filled_by(log.size, at => Hints {
-    binding: stronger(log, own[at].binding, others[at].binding),
-    lengthening: stronger(log, own[at].lengthening, others[at].lengthening),
+    binding: stronger(log, own[at].binding, server.binding[at]),
+    lengthening: stronger(log, own[at].lengthening, server.lengthening[at]),
   })
 }
 
@@ -51,16 +51,16 @@ fn from_operation(log: [Attempt], grouped: [Operation]) -> List<Hints> {
     }
 
     order = operation.attempts
-    var at_once = Listener(0s)
+    var listener = Listener(0s)
     for k, at in order {
-      invariant at_once.has_reached(log, order, k) and at_once.notice == 0s
+      invariant listener.has_reached(log, order, k) and listener.notice == 0s
       invariant every i in 0..index {
         every other in grouped[i].attempts { are_from_operation(log, other, found[other]) }
       }
 
       invariant every j in 0..k { are_from_operation(log, order[j], found[order[j]]) }
 
-      heard = at_once.hear(log, order, k)
+      heard = listener.hear(log, order, k)
       binding = if log[at].server is none {
         heard.any_server
       } else {
@@ -76,42 +76,73 @@ fn from_operation(log: [Attempt], grouped: [Operation]) -> List<Hints> {
   found
 }
 
+// The two fields of `Hints`, for each attempt in the log.
+type ServerHints { binding: List<Size?>, lengthening: List<Size?> }
+
 // A hint that the attempt's client got from its server, for any work, lengthens from the instant
 // that it arrives. But it only binds once it's been known for the tolerance, since until then the
-// attempt may really have left first. The last to end of all the hints may be too new to bind while
-// an older one does, so each of the two needs its own listener.
-fn from_server(log: [Attempt], by_client: [Client], tolerance: Span) -> List<Hints> {
+// attempt may really have left first. The hint that ends last may be too new to bind while an older
+// one does, so neither answer follows from the other.
+fn from_server(log: [Attempt], by_client: [Client], tolerance: Span) -> ServerHints {
   proved require clients.is_split(log, by_client)
-  claim result.size == log.size
-    and every at, hints in result { are_from_server(log, tolerance, at, hints) }
+  claim result.binding.size == log.size and result.lengthening.size == log.size
+  claim every at in 0..log.size {
+    is_from_server(log, tolerance, at, result.binding[at])
+      and is_from_server(log, 0s, at, result.lengthening[at])
+  }
 
-  var found = List.filled(log.size, Hints {})
+  var binding = List<Size?>.filled(log.size, none), lengthening = List<Size?>.filled(log.size, none)
   for index, client in by_client {
-    invariant are_done(log, tolerance, by_client, index, found)
+    invariant every at in 0..log.size {
+      if log[at].server is none { binding[at] is none and lengthening[at] is none }
+    }
+
+    invariant every i in 0..index {
+      every at in by_client[i].attempts {
+        is_from_server(log, tolerance, at, binding[at])
+          and is_from_server(log, 0s, at, lengthening[at])
+      }
+    }
 
     // Only a named server's hints reach a client's other work, so the rest needn't be sorted.
-    order = in_order(log, client.attempts.filter(at => log[at].server is not none))
-    var at_once = Listener(0s), after_tolerance = Listener(tolerance)
-    for k, at in order {
-      invariant at_once.has_reached(log, order, k) and at_once.notice == 0s
-      invariant after_tolerance.has_reached(log, order, k) and after_tolerance.notice == tolerance
-      invariant are_done(log, tolerance, by_client, index, found)
-      invariant every j in 0..k { are_from_server(log, tolerance, order[j], found[order[j]]) }
+    named = client.attempts.filter(at => log[at].server is not none)
+    prove every from in 0..log.size {
+      named.has(from) == (client.attempts.has(from) and log[from].server is not none)
+    }
 
-      found[at] = Hints {
-        binding: after_tolerance.hear(log, order, k).same_server,
-        lengthening: at_once.hear(log, order, k).same_server,
-      }
+    order = in_order(log, named)
+    prove every from in 0..log.size {
+      order.has(from) == (client.attempts.has(from) and log[from].server is not none)
+    }
 
-      prove every from in 0..log.size {
-        is_among(order, from) == (same_client(log, at, from) and log[from].server is not none)
-      }
+    // One pass for both would be slower, since it would keep two maps of servers at once.
+    hear_servers(log, order, tolerance, edit binding)
+    hear_servers(log, order, 0s, edit lengthening)
+  }
 
-      prove are_from_server(log, tolerance, at, found[at])
+  ServerHints { binding, lengthening }
+}
+
+// For each of one client's attempts, fills in the last to end of its server's hints that had been
+// known for at least `notice`.
+fn hear_servers(log: [Attempt], order: [Size], notice: Span, edit found: [Size?]) {
+  proved require is_in_order(log, order), found.size == log.size
+  proved require are_named_by_client(log, order)
+  claim every at in 0..log.size {
+    if order.has(at) {
+      is_from_server(log, notice, at, found[at])
+    } else {
+      found[at] == (old found)[at]
     }
   }
 
-  found
+  var listener = Listener(notice)
+  for k, at in order {
+    invariant listener.has_reached(log, order, k) and listener.notice == notice
+    invariant every j in 0..k { is_from_server(log, notice, order[j], found[order[j]]) }
+
+    found[at] = listener.hear(log, order, k).same_server
+  }
 }
 
 pub fn ignored(log: [Attempt], received: [Hints], tolerance: Span) -> List<Finding> {

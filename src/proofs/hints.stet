@@ -11,25 +11,17 @@ spec fn are_from_operation(log: [Attempt], at: Int, hints: Hints) -> Bool {
     })
 }
 
-spec fn are_from_server(log: [Attempt], tolerance: Span, at: Int, hints: Hints) -> Bool {
-  is_strongest(log, hints.binding, from => {
-    was_sent_away(log, at, from) and was_known_for(log, tolerance, at, from)
-  }) and is_strongest(log, hints.lengthening, from => was_sent_away(log, at, from))
+// These are all of one client's attempts that name a server.
+spec fn are_named_by_client(log: [Attempt], attempts: [Size]) -> Bool {
+  every at in attempts {
+    at < log.size and every other in 0..log.size {
+      attempts.has(other) == (same_client(log, at, other) and log[other].server is not none)
+    }
+  }
 }
 
-// The first `count` clients' attempts have their answers, and so do all that name no server.
-spec fn are_done(
-  log: [Attempt],
-  tolerance: Span,
-  by_client: [Client],
-  count: Int,
-  found: [Hints],
-) -> Bool {
-  found.size == log.size
-    and (every at, hints in found {
-      if log[at].server is none { hints == Hints {} }
-    })
-    and every i in 0..count {
-      every at in by_client[i].attempts { are_from_server(log, tolerance, at, found[at]) }
-    }
+spec fn is_from_server(log: [Attempt], notice: Span, at: Int, found: Size?) -> Bool {
+  is_strongest(log, found, from => {
+    was_sent_away(log, at, from) and was_known_for(log, notice, at, from)
+  })
 }
