@@ -105,12 +105,7 @@ fn from_server(log: [Attempt], by_client: [Client], tolerance: Span) -> ServerHi
     }
 
     // Only a named server's hints reach a client's other work, so the rest needn't be sorted.
-    named = client.attempts.filter(at => log[at].server is not none)
-    prove every from in 0..log.size {
-      named.has(from) == (client.attempts.has(from) and log[from].server is not none)
-    }
-
-    order = in_order(log, named)
+    order = in_order(log, client.attempts.filter(at => log[at].server is not none))
     prove every from in 0..log.size {
       order.has(from) == (client.attempts.has(from) and log[from].server is not none)
     }

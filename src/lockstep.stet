@@ -30,17 +30,11 @@ pub fn find(
 
   var calls_by_layer = List.filled(declared.size, List<[Size]>())
   for operation in grouped {
-    invariant calls_by_layer.size == declared.size
     invariant every layer, calls in calls_by_layer {
       are_retries(log, declared[layer].layer, calls)
     }
 
     for call in operation.calls {
-      invariant calls_by_layer.size == declared.size
-      invariant every layer, calls in calls_by_layer {
-        are_retries(log, declared[layer].layer, calls)
-      }
-
       prove every k in 0..call.size { retry_of(log, call[k]) == k } by {
         operations.position_is_retry(log, call, k)
       }
@@ -56,16 +50,10 @@ pub fn find(
 
     retries = retries_of(log, calls, window)
     for clients, starts in find_herds(retries, min_clients) {
-      invariant every group in groups { is_in_step(log, window, min_clients, group) }
-
       herd = Lockstep {
         layer: declared[layer].layer,
         clients: clients.map(client => Text(client)),
         waves: starts.keys().sorted(),
-      }
-
-      prove every client in herd.clients {
-        every wave in herd.waves { has_retry(retries, client, wave) }
       }
 
       proof herd_is_in_step(log, calls, window, min_clients, retries, herd)

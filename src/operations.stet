@@ -100,6 +100,7 @@ fn gather(
         }
     }
 
+    // An operation's caller comes from its first attempt. `callers_match` extends it to the rest.
     invariant every index in 0..operations.size { first_has_caller(log, operations, index) }
 
     proof ancestry.parent_comes_first(log, links, ancestries, order, k)

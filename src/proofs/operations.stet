@@ -172,8 +172,6 @@ proof fn callers_match(
   first = operations[index].attempts[0]
   prove leaders[at] == leaders[first] and first_has_caller(log, operations, index)
   if operations[index].caller is some(caller) and links[first] is :parent(up) {
-    prove leaders[up] == leaders[operations[caller].attempts[0]]
-      and first_has_caller(log, operations, caller)
     prove links[at] is :parent(own)
       and leaders[own] == leaders[up]
       and operations[caller].attempts.has(own)
