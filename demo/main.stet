@@ -3,6 +3,8 @@ import io
 import polite { Report }
 import printf
 
+const options = polite.Options { tolerance: 5ms }
+
 fn describe(report: Report) -> List<Text> {
   var lines: List<Text> = ["Original requests: {report.requests.size}"]
   for violation in report.violations { lines.push("Violation: {violation}") }
@@ -43,7 +45,7 @@ fn audit_files(policies: Path, log: Path) -> Report {
   polite.audit(
     polite.parse_log(io.read_text(log)),
     polite.parse_policies(io.read_text(policies)),
-    polite.Options { tolerance: 5ms },
+    options,
   )
 }
 

@@ -18,3 +18,15 @@ test "the sample shows a double charge, a herd and an orphan" {
     "Orphan: c9, since b8 isn't in the log",
   ]
 }
+
+const readme: Str = embed "../README.md"
+const small_log: Str = embed "small_log.jsonl"
+const small_policies: Str = embed "small_policies.json"
+
+test "README.md shows the small sample, and just what the demo prints for it" {
+  log = polite.parse_log(small_log)
+  report = polite.audit(log, polite.parse_policies(small_policies), options)
+  expect readme.contains("```json\n{small_policies}```")
+  expect readme.contains("```json\n{small_log}```")
+  expect readme.contains("```text\n{describe(report).join("\n")}\n```")
+}
